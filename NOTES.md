@@ -1,0 +1,20 @@
+# Notes
+
+## Open questions about the spec
+- **When can a machine "hold" a tolerance?** The spec doesn't say. Here it can if the tolerance is
+  at least three of the process's standard deviations, and no tighter than the `tightest` that the
+  shop gives for it. A shop that wants more room than that says so with `tightest`.
+- **Which yield has to meet the target?** Here it's the bell-curve yield. Chebyshev's floor is shown
+  beside it, with a warning when it's below the target, but doesn't steer the plan.
+- **Which dimension is "most responsible" when the nominal sizes themselves miss the clearance?** No
+  single one is. The report says how far off they are, and names the largest source of spread.
+
+## Rules that must always hold
+1. I'm never told to hold a tolerance that my machines can't hold.
+2. A purchased part keeps exactly the tolerance that its supplier gives.
+3. A plan that I'm given meets my target yield, and costs what the report says.
+4. If a plan is called cheapest, no other choice of processes meets the target for less.
+5. I'm told that the target is out of reach only when no choice of processes reaches it, and then
+   I'm told which dimension is most responsible.
+6. The floor is never more than Chebyshev's inequality gives, and I'm never shown a bell-curve yield
+   that's below it.
