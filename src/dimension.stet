@@ -1,0 +1,119 @@
+// One dimension of a stack, and the tolerances that may be called for on it.
+import ./lengths { Extent, Length, Variance }
+
+pub type Money = Decimal(2)
+pub type Price = Money where 0 <= it <= 1_000_000_000
+
+// A way of machining. `tightest` is the smallest ± tolerance that the shop accepts for it.
+pub data Process { name: Text, sigma: Extent, tightest: Extent = 0 }
+
+// What it costs to make one particular dimension by a process.
+pub data Offer { process: Process, cost: Price }
+pub type Offers = List<Offer> where it.size > 0
+
+// A part as its supplier sells it. With no `sigma`, the tolerance is taken to span six of them.
+pub data Purchase { plus: Extent, minus: Extent, sigma: Extent? = none, cost: Price = 0 }
+
+pub type Source = made(Offers) | purchased(Purchase)
+
+// Whether a larger dimension makes the gap wider or narrower.
+pub type Effect = opens | closes
+
+// What a plan says about one dimension. A purchased part has no process.
+pub data Callout { process: Text?, plus: Length, minus: Length, sigma: Extent, cost: Price }
+
+pub fn Callout.variance(self) -> Variance { lengths.variance_of(@sigma) }
+
+pub type Dimension {
+  pub readonly name: Text,
+  pub readonly nominal: Extent,
+  pub readonly effect: Effect,
+  pub readonly source: Source,
+  pub readonly callouts: List<Callout>,  // Every plan picks one of these.
+}
+  claim @callouts.size > 0
+  claim every callout in @callouts { is_permitted(@source, callout) }
+
+  // No process is left out, so the cheapest of these callouts is the cheapest that the shop has.
+  claim if @source is :made(offers) {
+    @callouts.size == offers.size and every i, offer in offers { is_held(offer, @callouts[i]) }
+  }
+
+// The callout is for this offer, at its price, and the machine can hold the tolerance.
+pub spec fn is_held(offer: Offer, callout: Callout) -> Bool {
+  callout.process == offer.process.name
+    and callout.cost == offer.cost
+    and callout.sigma == offer.process.sigma
+    and min(callout.plus, callout.minus) >= offer.process.tightest
+    and min(callout.plus, callout.minus).units >= 3 * offer.process.sigma.units
+}
+
+// The callout is the part just as its supplier sells it.
+pub spec fn is_unaltered(part: Purchase, callout: Callout) -> Bool {
+  callout.process is none
+    and callout.plus == part.plus
+    and callout.minus == part.minus
+    and callout.cost == part.cost
+    and match part.sigma {
+      some(sigma) => callout.sigma == sigma
+      none => 0 <= 6 * callout.sigma.units - (part.plus.units + part.minus.units) < 6
+    }
+}
+
+pub spec fn is_permitted(source: Source, callout: Callout) -> Bool {
+  match source {
+    :made(offers) => any offer in offers { is_held(offer, callout) }
+    :purchased(part) => is_unaltered(part, callout)
+  }
+}
+
+pub fn Dimension.new(
+  take name: Text,
+  nominal: Extent,
+  effect: Effect,
+  take source: Source,
+) -> Dimension {
+  claim result.source == old source
+
+  callouts: List<Callout> = match source {
+    :made(offers) => offers.map(offer => offer.callout())
+    :purchased(part) => [part.callout()]
+  }
+
+  Dimension { name, nominal, effect, source, callouts }
+}
+
+fn Offer.callout(self) -> Callout {
+  claim is_held(self, result)
+
+  tolerance = max(Length(@process.sigma) * 3, @process.tightest)
+  Callout {
+    process: @process.name,
+    plus: tolerance,
+    minus: tolerance,
+    sigma: @process.sigma,
+    cost: @cost,
+  }
+}
+
+fn Purchase.callout(self) -> Callout {
+  claim is_unaltered(self, result)
+
+  sigma = @sigma else Length.units((@plus.units + @minus.units).ceil_div(6))
+  Callout { process: none, plus: @plus, minus: @minus, sigma, cost: @cost }
+}
+
+// Twice what this dimension adds to the gap on average, in millionths of the unit. A purchased part
+// is taken to average the middle of its tolerance, which the doubling keeps whole.
+pub fn Dimension.twice_mean(self) -> Int {
+  bias = match @source {
+    :made(_) => 0
+    :purchased(part) => part.plus.units - part.minus.units
+  }
+
+  size = 2 * @nominal.units + bias
+  match @effect {
+    :opens => size
+    :closes => -size
+  }
+}
