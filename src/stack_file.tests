@@ -1,0 +1,81 @@
+import ./stack { Margins }
+
+const sample = """
+  \{
+    "name": "Pulley",
+    "clearance": \{"min": 0.1, "max": 0.5},
+    "target_yield": 99.73,
+    "processes": [\{"name": "turn", "sigma": 0.03}, \{"name": "grind", "sigma": 0.004, "tightest": 0.02}],
+    "dimensions": [
+      \{"name": "shaft", "nominal": 15.2, "effect": "opens", "costs": \{"turn": 2, "grind": 6.5}},
+      \{"name": "bearing", "nominal": 15, "effect": "closes", "purchased": \{"plus": 0, "minus": 0.12}}
+    ]
+  }
+  """
+
+// What's wrong with the sample once `before` has been changed to `after`.
+fn problem(before: Str, after: Str) -> Text {
+  _ = read(sample.replace(before, after)) catch e { return e.message }
+  "nothing"
+}
+
+test "a stack is read with its processes and purchased parts" {
+  pulley = read(sample)
+  expect pulley.name == "Pulley" and pulley.unit == "mm" and pulley.target == 99.73
+  expect pulley.dimensions[0].source == :made([
+    Offer { process: Process { name: "turn", sigma: 0.03 }, cost: 2 },
+    Offer { process: Process { name: "grind", sigma: 0.004, tightest: 0.02 }, cost: 6.5 },
+  ])
+  expect pulley.dimensions[1].source == :purchased(Purchase { plus: 0, minus: 0.12 })
+
+  // The average gap is 15.2 - 14.94 = 0.26.
+  expect pulley.margins() == Margins { lower: 2 * 160_000, upper: 2 * 240_000 }
+}
+
+test "a purchased part can't also be given a process" {
+  expect problem(`"purchased"`, `"costs": {"grind": 1}, "purchased"`)
+    == `the dimension "bearing" needs "costs" or "purchased", but not both`
+}
+
+test "each dimension needs a way to be made that the shop has" {
+  expect problem(`"grind": 6.5`, `"lap": 6.5`)
+    == `the dimension "shaft" uses the unknown process "lap"`
+  expect problem(`"turn": 2, "grind": 6.5`, "") == `the dimension "shaft" has no process to make it`
+  expect problem(`, "costs": {"turn": 2, "grind": 6.5}`, "")
+    == `the dimension "shaft" needs "costs" or "purchased", but not both`
+}
+
+test "names have to be clear" {
+  expect problem(`"bearing"`, `"shaft"`) == `the dimension "shaft" is listed twice`
+  expect problem(`"name": "grind"`, `"name": "turn"`) == `the process "turn" is listed twice`
+  expect problem(`"grind": 6.5`, `"turn": 6.5`) == `"dimensions[0].costs.*, line 7": appears twice`
+  expect problem("bearing", each(" ", `a\nb`, `a\tb`, `a\rb`, `\u001b[2J`))
+    == `"dimensions[1].name": must be one line of text that isn't blank`
+}
+
+test "a misspelled limit isn't ignored" {
+  expect problem("tightest", "tighest")
+    == `"processes[1]": line 5: tighest isn't allowed here. Did you mean tightest?`
+}
+
+test "numbers out of range are refused, and none is rounded" {
+  expect problem("99.73", each("0.9973", "50", "100"))
+    == `"target_yield": must be a percentage above 50 and below 100`
+  expect problem("0.5", "0.1") == `"clearance": min must be below max`
+  expect problem("0.03", "-0.03") == `"processes[0].sigma": must be 0 to 1000000`
+  expect problem("0.03", "0.0300001")
+    == `"processes[0].sigma": must have at most 6 digits after the point`
+  expect problem("6.5", "-1") == `"dimensions[0].costs.*, line 7": must be 0 to 1000000000`
+}
+
+test "an empty stack is refused" {
+  empty = `{"name": "x", "clearance": {"min": 0, "max": 1}, "target_yield": 90, "dimensions": []}`
+  expect read(empty) fails InvalidStack { message: "the stack has no dimensions" }
+}
+
+test "a damaged file is read or refused, and never crashes" (position: u16, new_byte: u8?) {
+  var bytes = copy sample.bytes
+  index = Int(position) % bytes.size
+  if new_byte is some(byte) { bytes[index] = byte } else { bytes.truncate(index) }
+  _ = read(bytes) catch e { expect not e.message.is_empty() }
+}
