@@ -1,0 +1,95 @@
+// The share of assemblies that fit, with and without assuming a bell curve. Nothing is proved about
+// Python, so this is the only module that calls it, and each of its answers is checked here.
+import ./bell_curve { BellCurve }
+import ./lengths { Variance }
+import ./stack { Margins, Percent, Target }
+
+const whole = 10_000_000  // 100% in a Percent's units.
+
+// Both percentages are rounded down, so that neither promises too much.
+pub type Yields {
+  pub readonly normal: Percent,
+  pub readonly floor: Percent,
+  pub readonly chance: F64,  // `normal` from 0 to 1, unrounded, for weighing small gains.
+}
+  claim 0 <= @floor <= @normal <= 100
+
+pub table YieldError | message: LogLine {
+  no_answer          | "Python didn't answer"
+  not_a_probability  | "Python didn't give a probability for each question"
+  below_floor        | "Python gave a yield below Chebyshev's floor, which is impossible"
+}
+
+// Chebyshev's inequality: at most variance / margin² of all gaps are as far as `margin` from their
+// mean. Margins are in half-millionths, so a variance is multiplied by 4 to match their square.
+spec fn is_chebyshev_floor(floor: Percent, margins: Margins, variance: Int) -> Bool {
+  margin = min(margins.lower, margins.upper)
+  square = margin * margin
+  if margin <= 0 or 4 * variance >= square { return floor == 0 }
+
+  floor.units * square <= (square - 4 * variance) * 10_000_000 < (floor.units + 1) * square
+}
+
+fn chebyshev_floor(margins: Margins, variance: Variance) -> Percent {
+  claim is_chebyshev_floor(result, margins, variance)
+  claim result >= 0
+
+  margin = margins.nearest()
+  if margin <= 0 { return 0 }
+
+  square = margin * margin
+  if 4 * variance >= square { return 0 }
+
+  Percent.units(Int((square - 4 * variance) * whole / square))
+}
+
+fn checked(chance: F64, margins: Margins, variance: Variance) -> Yields {
+  claim if succeeds { is_chebyshev_floor(result.floor, margins, variance) }
+
+  if not (0.0 <= chance <= 1.0) { fail YieldError.not_a_probability }
+  units = (chance * F64(whole)).to_int(0, whole) else panic("a probability is at most 100%")
+  normal = Percent.units(units)
+  floor = chebyshev_floor(margins, variance)
+  if normal < floor { fail YieldError.below_floor }
+
+  Yields { normal, floor, chance }
+}
+
+// The yields for each of several variances of the gap, in one call to Python.
+pub fn at_each(margins: Margins, variances: [Variance]) -> List<Yields> {
+  claim if succeeds {
+    result.size == variances.size
+      and every i, variance in variances { is_chebyshev_floor(result[i].floor, margins, variance) }
+  }
+
+  (low, high) = (-stack.in_units(margins.lower), stack.in_units(margins.upper))
+  :ok(chances) = BellCurve.chances_between(low, high, variances.map(lengths.sigma_of))
+    else fail YieldError.no_answer
+  if chances.size != variances.size { fail YieldError.not_a_probability }
+
+  var all = List<Yields>()
+  for i, variance in variances { all.push(checked(chances[i], margins, variance)) }
+  all
+}
+
+pub fn at(margins: Margins, variance: Variance) -> Yields {
+  claim if succeeds { is_chebyshev_floor(result.floor, margins, variance) }
+
+  at_each(margins, [variance])[0]
+}
+
+// The largest variance whose bell-curve yield meets the target, or none if even perfect parts would
+// miss it. Yield falls as variance grows, so a plan meets the target just when it's within this.
+pub fn variance_budget(margins: Margins, target: Target) -> Variance? {
+  if at(margins, 0).normal < target { return none }
+
+  // With a sigma of twice the clearance's width, the yield is under 20%, which misses any target.
+  width = margins.lower + margins.upper
+  var meets: Variance = 0, misses: Variance = width * width
+  while misses - meets > 1 {
+    middle = meets + (misses - meets) / 2
+    if at(margins, middle).normal >= target { meets = middle } else { misses = middle }
+  }
+
+  meets
+}

@@ -1,0 +1,70 @@
+import ./lengths { Extent, variance_of }
+
+// The average gap is this far from each limit.
+fn margins(lower: lengths.Offset, upper: lengths.Offset) -> Margins {
+  Margins { lower: 2 * lower.units, upper: 2 * upper.units }
+}
+
+fn figures(limits: Margins, sigma: Extent) -> (Percent, Percent) {
+  yields = at(limits, variance_of(sigma))
+  (yields.normal, yields.floor)
+}
+
+test "the yields match the textbook's at one, two and three sigmas" {
+  expect figures(margins(0.1, 0.1), 0.1) == (68.26894, 0)
+  expect figures(margins(0.2, 0.2), 0.1) == (95.44997, 75)
+  expect figures(margins(0.3, 0.3), 0.1) == (99.73002, 88.88888)
+}
+
+test "an off-center gap gets its floor from the nearer limit" {
+  expect figures(margins(0.2, 0.3), 0.1) == (97.58999, 75)
+  expect figures(margins(0.3, 0.2), 0.1) == (97.58999, 75)
+}
+
+test "a gap that's outside the clearance on average has no floor and no budget" {
+  expect figures(margins(-0.2, 5), 0.1) == (2.27501, 0)
+  expect variance_budget(margins(-0.2, 5), 51) is none
+}
+
+test "parts that don't vary always fit, or never do" {
+  expect figures(margins(0.1, 0.1), 0) == (100, 100)
+  expect figures(margins(-0.1, 0.3), 0) == (0, 0)
+  expect variance_budget(margins(0, 0.3), 51) == 0
+}
+
+test "the budget for 95% is 1.96 sigmas each way" {
+  budget = variance_budget(margins(1.959964, 1.959964), 95) else panic("the gap is centered")
+  expect lengths.sigma_of(budget).to_fixed(6) == "1.000000"
+}
+
+test "the budget is the last variance that meets the target" (
+  lower: Extent,
+  upper: Extent,
+  target: Target,
+) {
+  limits = margins(lower, upper)
+  budget = variance_budget(limits, target) else panic("the gap is within the clearance")
+  expect at(limits, budget).normal >= target and at(limits, budget + 1).normal < target
+}
+
+// This is the distribution that Chebyshev's inequality is tight for. One gap in k² is k sigmas out.
+test "the floor is as high as it can be" {
+  k = each(2, 4, 5, 10, 100)
+  expect figures(margins(lengths.Length(k), 1000), 1).1.units == whole - whole / (k * k)
+}
+
+test "a yield below the floor is refused" {
+  BellCurve.chances_between.answer_next(:ok([0.7499]))
+  expect figures(margins(0.2, 0.2), 0.1) fails YieldError.below_floor
+}
+
+test "an answer that isn't one probability for each question is refused" {
+  answers: List<List<F64>> = [[], [0.9, 0.9], [1.01], [-0.01], [F64.infinity() * 0.0]]
+  BellCurve.chances_between.answer_next(:ok(answers[each(0..answers.size)]))
+  expect figures(margins(0.1, 0.1), 0.1) fails YieldError.not_a_probability
+}
+
+test "no yield is made up when Python doesn't answer" {
+  BellCurve.chances_between.answer_next(each(:timed_out, :malformed))
+  expect figures(margins(0.2, 0.2), 0.1) fails YieldError.no_answer
+}
