@@ -1,0 +1,63 @@
+// A choice of callout for every dimension, with the totals that follow from it.
+import ./dimension { Callout, Dimension, Money }
+import ./lengths { Variance }
+
+pub type Plan {
+  pub readonly callouts: List<Callout>,
+  pub readonly cost: Money,
+  pub readonly variance: Variance,
+}
+  claim @cost.units == total_cost(@callouts)
+  claim @variance == total_variance(@callouts)
+
+pub spec fn total_cost(callouts: [Callout]) -> Int { callouts.sum(callout => callout.cost.units) }
+
+pub spec fn total_variance(callouts: [Callout]) -> Int {
+  callouts.sum(callout => callout.sigma.units * callout.sigma.units)
+}
+
+// Each dimension gets one of its own callouts.
+pub spec fn is_choice_for(dimensions: [Dimension], callouts: [Callout]) -> Bool {
+  callouts.size == dimensions.size
+    and every i, dimension in dimensions { dimension.callouts.has(callouts[i]) }
+}
+
+pub fn Plan.new(take callouts: List<Callout>) -> Plan {
+  claim result.callouts == old callouts
+
+  cost: Money = callouts.sum(callout => Money(callout.cost))
+  variance: Variance = callouts.sum(callout => callout.variance())
+  Plan { callouts, cost, variance }
+}
+
+pub fn Plan.change(edit self, at: Size, take callout: Callout) {
+  require at < @callouts.size
+  claim @callouts == (old @callouts).with_item_at(at, old callout)
+
+  @cost += callout.cost - @callouts[at].cost
+  @variance += callout.variance() - @callouts[at].variance()
+  @callouts[at] = callout
+}
+
+// Every dimension at its cheapest, and of two processes at one price, the tighter.
+pub fn Plan.loosest(dimensions: [Dimension]) -> Plan {
+  claim is_choice_for(dimensions, result.callouts)
+
+  Plan(dimensions.map(dimension => {
+    dimension.callouts.min_by(callout => (callout.cost.units, callout.sigma.units))
+      else panic("a dimension has a callout")
+  }))
+}
+
+// Every dimension at its least spread, and of two such processes, the cheaper.
+pub fn Plan.tightest(dimensions: [Dimension]) -> Plan {
+  claim is_choice_for(dimensions, result.callouts)
+  claim every i, dimension in dimensions {
+    every callout in dimension.callouts { result.callouts[i].sigma <= callout.sigma }
+  }
+
+  Plan(dimensions.map(dimension => {
+    dimension.callouts.min_by(callout => (callout.sigma.units, callout.cost.units))
+      else panic("a dimension has a callout")
+  }))
+}
