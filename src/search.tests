@@ -31,3 +31,27 @@ test "tightening goes on until the budget is met" {
   part = made([(1, 0.05), (2, 0.02), (9, 0.005)])
   expect tightened([part, part, purchased(0, 0.001)], 0.01) == "2 2 -"
 }
+
+fn swapped(dimensions: [Dimension], sigma: Extent) -> Text {
+  budget = variance_of(sigma)
+  start = Plan.tightest(dimensions)
+  if start.variance > budget { return "out of reach" }
+  processes(swap_for_cheaper(dimensions, start, budget))
+}
+
+test "a tightening that isn't needed is undone, up to the very edge of the budget" {
+  dimensions = [made([(1, 0.03), (5, 0.01)]), purchased(0, 0.04)]
+  expect swapped(dimensions, 0.05) == "0 -"
+  expect swapped(dimensions, 0.049999) == "1 -"
+}
+
+test "an expensive tightening is traded for a cheaper one elsewhere" {
+  dimensions = [made([(1, 0.04), (9, 0.01)]), made([(1, 0.04), (3, 0.03)])]
+  start = Plan([dimensions[0].callouts[1], dimensions[1].callouts[0]])
+  expect processes(swap_for_cheaper(dimensions, start, variance_of(0.05))) == "0 1"
+}
+
+test "a dimension can't make up for its own loosening" {
+  dimensions = [made([(1, 0.04), (5, 0.03), (6, 0.001)])]
+  expect swapped(dimensions, 0.03) == "1"
+}
