@@ -56,6 +56,10 @@ pub fn Plan.tightest(dimensions: [Dimension]) -> Plan {
     every callout in dimension.callouts { result.callouts[i].sigma <= callout.sigma }
   }
 
+  claim every rival: List<Callout> {
+    if is_choice_for(dimensions, rival) { total_variance(rival) >= result.variance }
+  }
+
   Plan(dimensions.map(dimension => {
     dimension.callouts.min_by(callout => (callout.sigma.units, callout.cost.units))
       else panic("a dimension has a callout")

@@ -18,11 +18,12 @@ pub table YieldError | message: LogLine {
   no_answer          | "Python didn't answer"
   not_a_probability  | "Python didn't give a probability for each question"
   below_floor        | "Python gave a yield below Chebyshev's floor, which is impossible"
+  inconsistent       | "Python's yields contradict each other"
 }
 
 // Chebyshev's inequality: at most variance / margin² of all gaps are as far as `margin` from their
 // mean. Margins are in half-millionths, so a variance is multiplied by 4 to match their square.
-spec fn is_chebyshev_floor(floor: Percent, margins: Margins, variance: Int) -> Bool {
+pub spec fn is_chebyshev_floor(floor: Percent, margins: Margins, variance: Int) -> Bool {
   margin = min(margins.lower, margins.upper)
   square = margin * margin
   if margin <= 0 or 4 * variance >= square { return floor == 0 }

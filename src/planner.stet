@@ -1,0 +1,104 @@
+// Takes a stack to its plan, and says what's known about that plan.
+import ./dimension { Callout, Dimension, Money, is_permitted }
+import ./exhaustive { is_least_cost }
+import ./lengths { Variance }
+import ./plan { Plan, is_choice_for, total_variance }
+import ./search
+import ./stack { Stack }
+import ./yields { YieldError, Yields, is_chebyshev_floor }
+
+// `budget` is the most variance that meets the target, or none if no variance does.
+pub data Outcome { plan: Plan, yields: Yields, budget: Variance?, verdict: Verdict }
+
+pub type Verdict =
+  | cheapest(Progress)
+  | not_proved_cheapest(Progress)
+  | out_of_reach(culprit: Size)  // The plan is the tightest, and this dimension varies most in it.
+
+// What the plan cost after each stage of the quick search.
+pub data Progress { tightened: Money, swapped: Money }
+
+spec fn is_out_of_reach(dimensions: [Dimension], budget: Variance?) -> Bool {
+  most = budget else return true
+  every rival: List<Callout> {
+    if is_choice_for(dimensions, rival) { total_variance(rival) > most }
+  }
+}
+
+// Even at its best, this dimension varies as much as any other does at its best.
+spec fn is_most_responsible(dimensions: [Dimension], culprit: Size) -> Bool {
+  culprit < dimensions.size and every best in dimensions[culprit].callouts {
+    every other in dimensions {
+      any callout in other.callouts { callout.sigma <= best.sigma }
+    }
+  }
+}
+
+// `proof_limit` is how many partial plans may be weighed in proving one cheapest.
+pub fn plan_for(stack: Stack, proof_limit: Size) -> Outcome {
+  // Every machine can hold its tolerance, and every purchased part is left as it is.
+  claim if succeeds {
+    result.plan.callouts.size == stack.dimensions.size and every i, dimension in stack.dimensions {
+      is_permitted(dimension.source, result.plan.callouts[i])
+    }
+  }
+
+  claim if succeeds {
+    is_chebyshev_floor(result.yields.floor, stack.margins(), result.plan.variance)
+      and (result.yields.normal < stack.target) == (result.verdict is :out_of_reach(_))
+  }
+
+  claim if succeeds {
+    is_justified(stack.dimensions, result.budget, result.plan, result.verdict)
+  }
+
+  margins = stack.margins()
+  budget = yields.variance_budget(margins, stack.target)
+  (plan, verdict) = decide(stack, budget, proof_limit)
+
+  // The search went by the budget alone, so ask about the plan itself before promising anything.
+  figures = yields.at(margins, plan.variance)
+  if (figures.normal < stack.target) != (verdict is :out_of_reach(_)) {
+    fail YieldError.inconsistent
+  }
+
+  Outcome { plan, yields: figures, budget, verdict }
+}
+
+spec fn is_justified(
+  dimensions: [Dimension],
+  budget: Variance?,
+  plan: Plan,
+  verdict: Verdict,
+) -> Bool {
+  match verdict {
+    :cheapest(_) =>
+      budget is some(most) and plan.variance <= most and is_least_cost(dimensions, most, plan.cost)
+    :not_proved_cheapest(_) => budget is some(most) and plan.variance <= most
+    :out_of_reach(culprit) =>
+      is_out_of_reach(dimensions, budget) and is_most_responsible(dimensions, culprit)
+  }
+}
+
+fn decide(stack: Stack, budget: Variance?, proof_limit: Size) -> (Plan, Verdict) {
+  claim if succeeds {
+    is_choice_for(stack.dimensions, result.0.callouts)
+      and is_justified(stack.dimensions, budget, result.0, result.1)
+  }
+
+  dimensions = stack.dimensions
+  tightest = Plan.tightest(dimensions)
+  if budget is some(most) and tightest.variance <= most {
+    tightened = search.tighten(dimensions, stack.margins(), most)
+    swapped = search.swap_for_cheaper(dimensions, tightened, most)
+    progress = Progress { tightened: tightened.cost, swapped: swapped.cost }
+    return match exhaustive.cheapest(dimensions, most, swapped, proof_limit) {
+      some(cheapest) => (cheapest, :cheapest(progress))
+      none => (swapped, :not_proved_cheapest(progress))
+    }
+  }
+
+  culprit = tightest.callouts.find_max_by(callout => callout.sigma.units)
+    else panic("a stack has a dimension")
+  (tightest, :out_of_reach(culprit))
+}

@@ -1,0 +1,138 @@
+import random
+import ./bell_curve { BellCurve }
+import ./dimension { Price }
+import ./examples { made, processes, purchased }
+import ./lengths { Extent, Length }
+import ./stack { Clearance, Dimensions, Target }
+
+const ample = 1_000_000
+
+// The examples' nominals are all 0, so the gap averages 0.
+fn stack_of(dimensions: [Dimension], clearance: Clearance, target: Target = 99.73) -> Stack {
+  listed = Dimensions.of(copy dimensions) else panic("a test lists a dimension")
+  Stack { name: "test", unit: "mm", clearance, target, dimensions: listed }
+}
+
+// Grinding the two small dimensions is the best value, but grinding the large one is enough alone,
+// and no swap of one for one gets there.
+fn trap() -> Stack {
+  small = made([(0, 0.03), (2, 0)])
+  stack_of([small, small, small, made([(0, 0.05), (5.9, 0)])], Clearance {
+    min: -0.156,
+    max: 0.156,
+  })
+}
+
+test "the exhaustive search finds what tightening and swaps miss" {
+  outcome = plan_for(trap(), ample)
+  expect processes(outcome.plan) == "0 0 0 1" and outcome.plan.cost == 5.9
+  expect outcome.verdict == :cheapest(Progress { tightened: 6, swapped: 6 })
+}
+
+test "a plan isn't called cheapest if the proof was cut short" {
+  outcome = plan_for(trap(), 3)
+  expect processes(outcome.plan) == "1 1 1 0"
+  expect outcome.verdict == :not_proved_cheapest(Progress { tightened: 6, swapped: 6 })
+}
+
+test "the blame goes to what varies most at its best, and not at its cheapest" {
+  dimensions = [made([(1, 0.5), (2, 0.01)]), purchased(1, 0.04), made([(1, 0.03)])]
+  outcome = plan_for(stack_of(dimensions, Clearance { min: -0.1, max: 0.1 }), ample)
+  expect outcome.verdict == :out_of_reach(1) and processes(outcome.plan) == "1 - 0"
+}
+
+test "no plan can mend a gap that's outside the clearance on average, or on its edge" {
+  clearance = Clearance { min: each(0, 0.01), max: 1 }
+  outcome = plan_for(stack_of([made([(1, 0.5), (2, 0.000001)])], clearance, 50.00001), ample)
+  expect outcome.verdict == :out_of_reach(0)
+}
+
+test "nothing is reported if Python's yields contradict each other" {
+  BellCurve.chances_between.answer_next(:ok([0.5]))  // About perfect parts, so there's no budget.
+  on_the_edge = stack_of([made([(1, 0)])], Clearance { min: 0, max: 1 })
+  expect plan_for(on_the_edge, ample) fails YieldError.inconsistent
+}
+
+// The model below tries every combination. It shares nothing with the program, not even Python.
+
+// The normal distribution's area from 0 to z, by its Taylor series.
+fn area_up_to(z: F64) -> F64 {
+  if z.abs() > 8.0 {
+    return if z > 0.0 { 0.5 } else { -0.5 }
+  }
+
+  var term = z, total = z
+  for n in 1..200 {
+    term *= z * z / F64(2 * n + 1)
+    total += term
+  }
+
+  total * (-z * z / 2.0).exp() / 6.283185307179586.sqrt()
+}
+
+// The least cost of any combination that meets the target, given the totals so far.
+fn least_cost(menus: [List<(Price, Extent)>], goal: Stack, cost: Money, variance: F64) -> Money? {
+  menu = menus.first() else {
+    sigma = variance.sqrt()
+    fits = area_up_to(F64(goal.clearance.max) / sigma) - area_up_to(F64(goal.clearance.min) / sigma)
+    return if 100.0 * fits >= F64(goal.target) { cost } else { none }
+  }
+
+  menu
+    .filter_map(((price, sigma)) => {
+      least_cost(menus[1..], goal, cost + price, variance + F64(sigma) * F64(sigma))
+    })
+    .min()
+}
+
+// Few prices and spreads are used, so that ties are common. Dearer is usually tighter, but not
+// always.
+fn random_menu(edit rng: random.Rng) -> List<(Price, Extent)> {
+  scale = 1 + rng.below(9)
+  List.filled_by(1 + rng.below(4), grade => {
+    price: Price = Money(grade * scale + rng.below(scale + 2))
+    sigma: Extent = Length.units(1000 * scale * (4 - grade) + 1000 * rng.below(scale + 2))
+    (price, sigma)
+  })
+}
+
+// About three sigmas each way for one of the combinations, so that the choice of processes matters.
+fn random_clearance(edit rng: random.Rng, menus: [List<(Price, Extent)>]) -> Clearance {
+  var variance = 0
+  for menu in menus { variance += menu[rng.below(menu.size)].1.units.pow(2) }
+  sigma = variance.isqrt()
+  Clearance {
+    min: Length.units(-sigma * (20 + rng.below(20)) / 10),
+    max: Length.units(sigma * (20 + rng.below(20)) / 10),
+  }
+}
+
+test "small stacks agree with trying every combination" {
+  set_time_limit(120s)
+  var rng = random.new(1), out_of_reach = 0, saved_by_swaps = 0, saved_by_proof = 0
+  for _ in 0..1500 {
+    menus = List.filled_by(1 + rng.below(9), _ => random_menu(edit rng))
+    dimensions =
+      menus.map(menu => if menu is [(cost, sigma)] { purchased(cost, sigma) } else { made(menu) })
+    clearance = random_clearance(edit rng, menus)
+    targets: List<Target> = [60, 95, 99.73, 99.99966]
+    goal = stack_of(dimensions, clearance, targets[rng.below(targets.size)])
+
+    outcome = plan_for(goal, ample)
+    match least_cost(menus, goal, 0, 0.0) {
+      none => {
+        expect outcome.verdict is :out_of_reach(_)
+        out_of_reach += 1
+      }
+      some(least) => {
+        :cheapest(progress) = outcome.verdict else panic("a small stack is settled")
+        expect outcome.plan.cost == least
+        if progress.swapped < progress.tightened { saved_by_swaps += 1 }
+        if least < progress.swapped { saved_by_proof += 1 }
+      }
+    }
+  }
+
+  // The stacks have to reach every stage for the comparison to mean much.
+  expect 100 < out_of_reach < 1000 and saved_by_swaps > 10 and saved_by_proof > 2
+}
