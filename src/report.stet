@@ -1,0 +1,135 @@
+// The report that the planner reads.
+import unicode
+import ./dimension { Callout, Dimension }
+import ./lengths { Length, Variance }
+import ./planner { Outcome, Progress }
+import ./stack { Percent, Stack }
+import ./yields { Yields }
+
+pub fn report(stack: Stack, outcome: Outcome) -> Text {
+  sections = [
+    heading(stack),
+    verdict(stack, outcome),
+    dimension_table(stack, outcome),
+    totals(outcome),
+    bell_curve_note(stack, outcome.yields),
+  ]
+
+  sections.map(section => section.trim_end()).join("\n\n") + "\n"
+}
+
+fn heading(stack: Stack) -> Text {
+  limits = "{short(stack.clearance.min)} to {short(stack.clearance.max)} {stack.unit}"
+  average = "{gap_text(stack.twice_mean())} {stack.unit}"
+  "{stack.name}\nClearance {limits}, average gap {average}, target yield {percent(stack.target)}"
+}
+
+fn verdict(stack: Stack, outcome: Outcome) -> Text {
+  match outcome.verdict {
+    :cheapest(progress) => """
+      This plan meets the target, and is proved to be the cheapest that does.
+      {costs_so_far(progress)}, and an exhaustive search {outcome.plan.cost}.
+      """
+    :not_proved_cheapest(progress) => """
+      This plan meets the target, but a cheaper one may exist.
+      {costs_so_far(progress)}. The exhaustive search stopped at its --proof-limit.
+      """
+    :out_of_reach(culprit) => shortfall(stack, outcome, culprit)
+  }
+}
+
+fn costs_so_far(progress: Progress) -> Text {
+  "Tightening gave a cost of {progress.tightened}, swaps {progress.swapped}"
+}
+
+fn shortfall(stack: Stack, outcome: Outcome, culprit: Size) -> Text {
+  var lines: List<Text> = ["THE TARGET IS OUT OF REACH with these processes and parts."]
+  margins = stack.margins()
+  if margins.nearest() <= 0 {
+    lines.push("The average gap isn't inside the clearance, and no tolerance can mend that.")
+  }
+
+  if outcome.plan.variance > 0 {
+    name = stack.dimensions[culprit].name
+    callout = outcome.plan.callouts[culprit]
+    part = share(callout.variance(), outcome.plan.variance)
+    lines.push("Most responsible for the spread: {name}, with {part} of the variance.")
+    lines.push(match callout.process {
+      some(process) => "Its best process, {process}, is already in use."
+      none => "It's purchased, so only a different part can improve it."
+    })
+  }
+
+  if margins.lower != margins.upper {
+    shift = (margins.upper - margins.lower) / 2
+    change = if shift > 0 { "widen" } else { "narrow" }
+    amount = "{gap_text(shift.abs())} {stack.unit}"
+    lines.push("Changing a nominal size to {change} the gap by {amount} would center it.")
+  }
+
+  lines.push("Below is the tightest that the shop can do. It isn't a plan to work to.")
+  lines.join("\n")
+}
+
+fn dimension_table(stack: Stack, outcome: Outcome) -> Text {
+  var rows: List<List<Text>> = [
+    ["Dimension", "Nominal", "Tolerance", "Process", "Cost", "Variance"],
+  ]
+  for i, dimension in stack.dimensions {
+    callout = outcome.plan.callouts[i]
+    rows.push([
+      dimension.name,
+      short(dimension.nominal),
+      tolerance(callout),
+      callout.process else if has_assumed_sigma(dimension) { "purchased*" } else { "purchased" },
+      callout.cost.text(),
+      share(callout.variance(), outcome.plan.variance),
+    ])
+  }
+
+  text = unicode.format_table(rows, [:left, :right, :left, :left, :right, :right])
+  if not stack.dimensions.any(has_assumed_sigma) { return text }
+  "{text}* No sigma was given. Both yields below assume a sixth of the tolerance band."
+}
+
+fn tolerance(callout: Callout) -> Text {
+  if callout.plus == callout.minus { return "±{short(callout.plus)}" }
+  "+{short(callout.plus)}/-{short(callout.minus)}"
+}
+
+fn has_assumed_sigma(dimension: Dimension) -> Bool {
+  dimension.source is :purchased(part) and part.sigma is none
+}
+
+fn totals(outcome: Outcome) -> Text {
+  (normal, floor) = (outcome.yields.normal, outcome.yields.floor)
+  rows: List<List<Text>> = [
+    ["Total cost", outcome.plan.cost.text()],
+    ["Yield on a bell curve", "{normal}%", "about {misfits(normal)} in a million don't fit"],
+    ["Floor for any distribution", "{floor}%", "at most {misfits(floor)} in a million don't fit"],
+  ]
+
+  unicode.format_table(rows, [:left, :right])
+}
+
+fn bell_curve_note(stack: Stack, yields: Yields) -> Text {
+  reliance = "{yields.normal - yields.floor} points of the yield depend on assuming a bell curve."
+  if yields.normal < stack.target { return reliance }
+  if yields.floor < stack.target { return "{reliance}\nWithout it, the target isn't assured." }
+  "{reliance}\nThe target is met even without it, if the parts are independent."
+}
+
+// Rounded up, as the yields are rounded down.
+fn misfits(yield: Percent) -> Text { (100 - yield).units.ceil_div(10).with_commas() }
+
+fn share(part: Variance, total: Variance) -> Text {
+  if total == 0 { "-" } else { "{(100.0 * F64(part) / F64(total)).to_fixed(1)}%" }
+}
+
+fn percent(value: Percent) -> Text { "{value.text().without_trailing_zeros()}%" }
+
+fn short(length: Length) -> Text { length.text().without_trailing_zeros() }
+
+fn gap_text(half_millionths: i128) -> Text {
+  stack.in_units(half_millionths).to_fixed(7).without_trailing_zeros()
+}
