@@ -18,3 +18,15 @@
    I'm told which dimension is most responsible.
 6. The floor is never more than Chebyshev's inequality gives, and I'm never shown a bell-curve yield
    that's below it.
+
+## Other rules that a user would notice
+- Yields are rounded down to five places, and misfits per million are rounded up. A gap that's exactly
+  on a limit fits.
+- A bell-curve yield prints as 100% once its misfits are too few for a float, at about 1 in 10^16.
+- A target of 50% or less is refused, which also catches 0.9973 written for 99.73.
+- An unknown field, a repeated name or a number with too many places is refused, and never ignored or
+  rounded.
+- If dimensions tie for the largest spread, the first one listed is named. If no part varies at all,
+  none is.
+- When the target is out of reach, the table shows every dimension at its tightest, and the report
+  says what change of nominal would center the gap. Nominal sizes are never changed for you.
