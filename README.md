@@ -53,7 +53,8 @@ failed.
   ]
 }
 ```
-- The gap is the dimensions that `open` it, less those that `close` it. `unit` is only a label.
+- The gap is the sum of the dimensions whose `effect` is `opens`, less those whose effect is `closes`.
+- `unit` is only a label.
 - `target_yield` is a percentage, above 50 and below 100.
 - A process's `sigma` is its standard deviation. Its tolerance is ±3 sigma, or ±`tightest` if you give
   that and it's wider.

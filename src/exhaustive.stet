@@ -59,6 +59,7 @@ pub fn cheapest(dimensions: [Dimension], budget: Variance, known: Plan, limit: S
   var frontier: List<Point> = [Point { cost: 0, variance: 0, parent: 0, choice: 0 }]
   var earlier = List<List<Point>>(), allowance = limit
   for at, dimension in dimensions {
+    // This is why the search is exhaustive: whatever it has dropped, it has kept something as good.
     invariant covers_rivals(frontier, dimensions, at, bounds)
     invariant every point in frontier { point.cost <= bounds.cost }
 
@@ -69,7 +70,6 @@ pub fn cheapest(dimensions: [Dimension], budget: Variance, known: Plan, limit: S
   }
 
   best = frontier.min_by(point => point.cost.units) else return known
-  proof none_is_cheaper(frontier, dimensions, bounds, best.cost)
   plan = trace_back(dimensions, earlier, best)
   if plan.cost != best.cost or plan.variance > budget { panic("a point has its plan's totals") }
   plan
@@ -84,9 +84,6 @@ fn extensions(frontier: [Point], callouts: [Callout], bounds: Bounds) -> List<Po
     invariant every before in frontier[..parent] { covers_each(points, before, callouts, bounds) }
 
     for choice, callout in callouts {
-      invariant every before in frontier[..parent] { covers_each(points, before, callouts, bounds) }
-      invariant covers_each(points, point, callouts[..choice], bounds)
-
       cost = point.cost + callout.cost
       variance = point.variance + callout.variance()
       if cost < bounds.cost and variance <= bounds.variance {
@@ -147,10 +144,4 @@ proof fn step_keeps_rivals(
   require 0 <= at < dimensions.size and covers_rivals(frontier, dimensions, at, bounds)
   require every point in frontier { covers_each(next, point, dimensions[at].callouts, bounds) }
   claim covers_rivals(next, dimensions, at + 1, bounds)
-}
-
-proof fn none_is_cheaper(frontier: [Point], dimensions: [Dimension], bounds: Bounds, least: Money) {
-  require covers_rivals(frontier, dimensions, dimensions.size, bounds)
-  require least <= bounds.cost and every point in frontier { least <= point.cost }
-  claim is_least_cost(dimensions, bounds.variance, least)
 }

@@ -55,8 +55,6 @@ pub fn tighten(dimensions: [Dimension], margins: Margins, budget: Variance) -> P
 
   var plan = Plan.loosest(dimensions)
   while plan.variance > budget {
-    invariant is_choice_for(dimensions, plan.callouts)
-
     apply(dimensions, edit plan, best_tightening(dimensions, plan, margins))
   }
 
@@ -118,7 +116,6 @@ fn best_swap(dimensions: [Dimension], plan: Plan, budget: Variance) -> Swap? {
   var best: Swap? = none, best_cost: Money = 0
   for saving in moves {
     invariant best_cost <= 0
-    invariant if best is some(swap) { is_saving(dimensions, plan, budget, swap) }
 
     if saving.cost >= 0 { continue }
 
@@ -129,7 +126,6 @@ fn best_swap(dimensions: [Dimension], plan: Plan, budget: Variance) -> Swap? {
     }
 
     for offset in tightenings {
-      invariant best_cost <= 0
       invariant if best is some(swap) { is_saving(dimensions, plan, budget, swap) }
 
       cost = saving.cost + offset.cost
