@@ -103,6 +103,16 @@ fn Purchase.callout(self) -> Callout {
   Callout { process: none, plus: @plus, minus: @minus, sigma, cost: @cost }
 }
 
+// The ends of the range that the dimension's sizes are centered on, in millionths of the unit. A
+// process is centered on the nominal, whatever its tolerance is.
+pub spec fn Dimension.largest(self) -> Int {
+  @nominal.units + if @source is :purchased(part) { part.plus.units } else { 0 }
+}
+
+pub spec fn Dimension.smallest(self) -> Int {
+  @nominal.units - if @source is :purchased(part) { part.minus.units } else { 0 }
+}
+
 // Twice what this dimension adds to the gap on average, in millionths of the unit. A purchased part
 // is taken to average the middle of its tolerance, which the doubling keeps whole.
 pub fn Dimension.twice_mean(self) -> Int {
