@@ -5,7 +5,7 @@ import ./lengths { Variance }
 import ./plan { Plan, is_choice_for, total_variance }
 import ./search
 import ./stack { Stack }
-import ./yields { YieldError, Yields, is_chebyshev_floor }
+import ./yields { YieldError, Yields }
 
 // `budget` is the most variance that meets the target, or none if no variance does.
 pub data Outcome { plan: Plan, yields: Yields, budget: Variance?, verdict: Verdict }
@@ -44,7 +44,7 @@ pub fn plan_for(stack: Stack, proof_limit: Size) -> Outcome {
   }
 
   claim if succeeds {
-    is_chebyshev_floor(result.yields.floor, stack.margins(), result.plan.variance)
+    result.yields.are_for(stack.margins(), result.plan.variance)
       and (result.yields.normal < stack.target) == (result.verdict is :out_of_reach(_))
   }
 

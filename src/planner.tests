@@ -47,10 +47,41 @@ test "no plan can mend a gap that's outside the clearance on average, or on its 
   expect outcome.verdict == :out_of_reach(0)
 }
 
-test "nothing is reported if Python's yields contradict each other" {
+test "a wrong yield from Python can't put a target out of reach" {
   BellCurve.chances_between.answer_next(:ok([0.5]))  // About perfect parts, so there's no budget.
   on_the_edge = stack_of([made([(1, 0)])], Clearance { min: 0, max: 1 })
-  expect plan_for(on_the_edge, ample) fails YieldError.inconsistent
+  expect plan_for(on_the_edge, ample) fails YieldError.off_the_curve
+}
+
+// A Python that adds `error` to each chance, or `error_at_sigma` to the one for `sigma`.
+type Skewed { error: F64, sigma: F64? = none, error_at_sigma: F64 = 0.0 }
+
+Skewed is BellCurve {
+  fn chances_between(self, low: F64, high: F64, sigmas: [F64]) -> BellCurve.chances_between {
+    :ok(sigmas.map(sigma => {
+      if sigma == 0.0 { return 1.0 }  // Any less would be caught by the floor.
+      error = if sigma == @sigma { @error_at_sigma } else { @error }
+      (area_up_to(high / sigma) - area_up_to(low / sigma) + error).clamp(0.0, 1.0)
+    }))
+  }
+}
+
+// The one plan's yield is 99.73002%, and the floor is far below either error.
+test "a Python that's always a little high or a little low gets no plan" {
+  goal = stack_of([made([(1, 0.1)])], Clearance { min: -0.3, max: 0.3 }, 99.74)
+  with BellCurve = Skewed { error: each(0.001, 1e-9, -1e-9, -0.001) } {
+    expect plan_for(goal, ample) fails YieldError.off_the_curve
+  }
+}
+
+// This plan's yield is so near to 95% that an answer on either side agrees with the reference.
+test "nothing is reported if Python's yields contradict each other" {
+  goal =
+    stack_of([made([(1, 100_000)])], Clearance { min: -195_996.398454, max: 195_996.398454 }, 95)
+  error = each(5e-13, -5e-13)
+  with BellCurve = Skewed { error, sigma: 100_000.0, error_at_sigma: -error } {
+    expect plan_for(goal, ample) fails YieldError.inconsistent
+  }
 }
 
 // The model below tries every combination. It shares nothing with the program, not even Python.

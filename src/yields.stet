@@ -2,6 +2,7 @@
 // Python, so this is the only module that calls it, and each of its answers is checked here.
 import ./bell_curve { BellCurve }
 import ./lengths { Variance }
+import ./reference
 import ./stack { Margins, Percent, Target }
 
 const whole = 10_000_000  // 100% in a Percent's units.
@@ -18,6 +19,7 @@ pub table YieldError | message: LogLine {
   no_answer          | "Python didn't answer"
   not_a_probability  | "Python didn't give a probability for each question"
   below_floor        | "Python gave a yield below Chebyshev's floor, which is impossible"
+  off_the_curve      | "Python gave a yield that isn't the bell curve's"
   inconsistent       | "Python's yields contradict each other"
 }
 
@@ -44,14 +46,25 @@ fn chebyshev_floor(margins: Margins, variance: Variance) -> Percent {
   Percent.units(Int((square - 4 * variance) * whole / square))
 }
 
+// `normal` is the reference's yield rounded down, give or take two in its tenth place.
+pub spec fn is_bell_curve_yield(normal: Percent, margins: Margins, variance: Variance) -> Bool {
+  -2 <= reference.bell_curve_yield(margins, variance).units - 100_000 * normal.units <= 100_002
+}
+
+// Both figures are the right ones for these margins and this variance.
+pub spec fn Yields.are_for(self, margins: Margins, variance: Variance) -> Bool {
+  is_chebyshev_floor(@floor, margins, variance) and is_bell_curve_yield(@normal, margins, variance)
+}
+
 fn checked(chance: F64, margins: Margins, variance: Variance) -> Yields {
-  claim if succeeds { is_chebyshev_floor(result.floor, margins, variance) }
+  claim if succeeds { result.are_for(margins, variance) }
 
   if not (0.0 <= chance <= 1.0) { fail YieldError.not_a_probability }
   units = (chance * F64(whole)).to_int(0, whole) else panic("a probability is at most 100%")
   normal = Percent.units(units)
   floor = chebyshev_floor(margins, variance)
   if normal < floor { fail YieldError.below_floor }
+  if not reference.agrees_with(normal, margins, variance) { fail YieldError.off_the_curve }
 
   Yields { normal, floor, chance }
 }
@@ -60,7 +73,7 @@ fn checked(chance: F64, margins: Margins, variance: Variance) -> Yields {
 pub fn at_each(margins: Margins, variances: [Variance]) -> List<Yields> {
   claim if succeeds {
     result.size == variances.size
-      and every i, variance in variances { is_chebyshev_floor(result[i].floor, margins, variance) }
+      and every i, variance in variances { result[i].are_for(margins, variance) }
   }
 
   (low, high) = (-stack.in_units(margins.lower), stack.in_units(margins.upper))
@@ -74,7 +87,7 @@ pub fn at_each(margins: Margins, variances: [Variance]) -> List<Yields> {
 }
 
 pub fn at(margins: Margins, variance: Variance) -> Yields {
-  claim if succeeds { is_chebyshev_floor(result.floor, margins, variance) }
+  claim if succeeds { result.are_for(margins, variance) }
 
   at_each(margins, [variance])[0]
 }

@@ -58,6 +58,29 @@ test "a yield below the floor is refused" {
   expect figures(margins(0.2, 0.2), 0.1) fails YieldError.below_floor
 }
 
+// The right answer is 0.9544997361, and the floor is 0.75.
+test "a yield that's too high or too low is refused, even in its last printed place" {
+  BellCurve.chances_between.answer_next(:ok([each(1.0, 0.95449981, 0.95449969, 0.76)]))
+  expect figures(margins(0.2, 0.2), 0.1) fails YieldError.off_the_curve
+}
+
+test "each yield of several is checked against its own variance" {
+  BellCurve.chances_between.answer_next(:ok([0.9544997361, 0.9544997361]))
+  expect at_each(margins(0.2, 0.2), [
+    variance_of(0.1),
+    variance_of(0.11),
+  ]) fails YieldError.off_the_curve
+}
+
+test "Python's real yields are never refused" (
+  lower: lengths.Offset,
+  upper: lengths.Offset,
+  sigma: Extent,
+) {
+  // A clearance has a width, so its margins add up to more than 0.
+  if lower.units + upper.units > 0 { expect figures(margins(lower, upper), sigma) succeeds }
+}
+
 test "an answer that isn't one probability for each question is refused" {
   answers: List<List<F64>> = [[], [0.9, 0.9], [1.01], [-0.01], [F64.infinity() * 0.0]]
   BellCurve.chances_between.answer_next(:ok(answers[each(0..answers.size)]))

@@ -1,0 +1,30 @@
+// A second opinion on the bell curve, to check Python's yields against. It goes from the exact
+// margins and variance to std's error function, and shares no step with the way Python is asked.
+import ./lengths { Variance }
+import ./stack { Margins, Percent }
+
+// A percentage that's a hundred thousand times as fine as those in a report.
+pub type FinePercent = Decimal(10)
+
+// The share of gaps that are within both margins, if they follow a bell curve. It's rounded down.
+pub fn bell_curve_yield(margins: Margins, variance: Variance) -> FinePercent {
+  claim never panics
+
+  if variance == 0 {
+    return if margins.lower >= 0 and margins.upper >= 0 { 100 } else { 0 }
+  }
+
+  // erf takes a distance over √2 sigmas, and margins are in half-millionths: 8 is 2 × 2².
+  scale = (8.0 * F64(variance)).sqrt()
+  chance = ((F64(margins.lower) / scale).erf() + (F64(margins.upper) / scale).erf()) / 2.0
+  FinePercent.units((chance * 1e12).to_int_clamped(0, 1_000_000_000_000))
+}
+
+// How far two right answers can be apart, given that each is worked out in floats and then rounded.
+const rounding: FinePercent = 0.000_000_000_2
+
+// Whether `normal` is the bell curve's yield, rounded down.
+pub fn agrees_with(normal: Percent, margins: Margins, variance: Variance) -> Bool {
+  fine = FinePercent.from_decimal(normal, :down) else return false
+  -rounding <= bell_curve_yield(margins, variance) - fine <= 0.00001 + rounding
+}

@@ -1,0 +1,30 @@
+import ./lengths { Extent, Offset, variance_of }
+
+// The average gap is this far from each limit.
+fn margins(lower: Offset, upper: Offset) -> Margins {
+  Margins { lower: 2 * lower.units, upper: 2 * upper.units }
+}
+
+fn yield_of(lower: Offset, upper: Offset, sigma: Extent) -> FinePercent {
+  bell_curve_yield(margins(lower, upper), variance_of(sigma))
+}
+
+test "the yields match the tables of the normal distribution, to ten places" {
+  expect yield_of(0.1, 0.1, 0.1) == 68.2689492137
+  expect yield_of(0.2, 0.2, 0.1) == 95.4499736103
+  expect yield_of(0.3, 0.3, 0.1) == 99.7300203936
+  expect yield_of(0.6, 0.6, 0.1) == 99.9999998026
+  expect yield_of(0.1, 1000, 0.1) == 84.1344746068
+  expect yield_of(1000, -0.2, 0.1) == 2.2750131948
+}
+
+test "a gap that doesn't vary fits if it's within the limits, or on one" {
+  expect yield_of(each(0, 0.1), each(0, 0.1), 0) == 100
+  expect yield_of(-0.000001, 1, 0) == 0 and yield_of(1, -0.000001, 0) == 0
+}
+
+test "only the yield that's rounded down agrees" {
+  (limits, variance) = (margins(0.2, 0.2), variance_of(0.1))
+  expect agrees_with(95.44997, limits, variance)
+  expect not agrees_with(each(0, 95.44996, 95.44998, 100), limits, variance)
+}
