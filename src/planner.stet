@@ -3,6 +3,7 @@ import ./dimension { Callout, Dimension, Money, is_permitted }
 import ./exhaustive { is_least_cost }
 import ./lengths { Variance }
 import ./plan { Plan, is_choice_for, total_variance }
+import ./reference { clearly_meets, clearly_misses, spread_never_helps }
 import ./search
 import ./stack { Stack }
 import ./yields { YieldError, Yields }
@@ -50,6 +51,24 @@ pub fn plan_for(stack: Stack, proof_limit: Size) -> Outcome {
 
   claim if succeeds {
     is_justified(stack.dimensions, result.budget, result.plan, result.verdict)
+  }
+
+  // These two go by the target itself, so they hold only if the budget is right.
+  claim if succeeds and result.verdict is not :out_of_reach(_) {
+    not clearly_misses(stack.margins(), result.plan.variance, stack.target)
+  }
+
+  claim if succeeds and spread_never_helps(stack.margins()) {
+    every rival: Plan {
+      if is_choice_for(stack.dimensions, rival.callouts)
+          and clearly_meets(stack.margins(), rival.variance, stack.target) {
+        match result.verdict {
+          :cheapest(_) => result.plan.cost <= rival.cost
+          :not_proved_cheapest(_) => true
+          :out_of_reach(_) => false
+        }
+      }
+    }
   }
 
   margins = stack.margins()

@@ -53,6 +53,19 @@ test "a wrong yield from Python can't put a target out of reach" {
   expect plan_for(on_the_edge, ample) fails YieldError.off_the_curve
 }
 
+// Were the low answer believed, the budget would shut out the cheap process. The dear one would
+// then be called cheapest, and its own yield would raise no doubt.
+test "one low yield from Python can't make a dearer plan look cheapest" {
+  goal = stack_of([made([(1, 0.03), (9, 0.01)])], Clearance { min: -0.1, max: 0.1 })
+  expect plan_for(goal, ample).plan.cost == 1
+
+  // The search for the budget starts at a sigma of 0.4, and keeps halving the variance.
+  on_the_way = lengths.sigma_of(lengths.variance_of(0.025))
+  with BellCurve = Skewed { error: 0.0, sigma: on_the_way, error_at_sigma: -0.01 } {
+    expect plan_for(goal, ample) fails YieldError.off_the_curve
+  }
+}
+
 // A Python that adds `error` to each chance, or `error_at_sigma` to the one for `sigma`.
 type Skewed { error: F64, sigma: F64? = none, error_at_sigma: F64 = 0.0 }
 

@@ -1,7 +1,7 @@
 // A second opinion on the bell curve, to check Python's yields against. It goes from the exact
 // margins and variance to std's error function, and shares no step with the way Python is asked.
 import ./lengths { Variance }
-import ./stack { Margins, Percent }
+import ./stack { Margins, Percent, Target }
 
 // A percentage that's a hundred thousand times as fine as those in a report.
 pub type FinePercent = Decimal(10)
@@ -27,4 +27,33 @@ const rounding: FinePercent = 0.000_000_000_2
 pub fn agrees_with(normal: Percent, margins: Margins, variance: Variance) -> Bool {
   fine = FinePercent.from_decimal(normal, :down) else return false
   -rounding <= bell_curve_yield(margins, variance) - fine <= 0.00001 + rounding
+}
+
+// How far the yield is above the target, in a FinePercent's units.
+pub spec fn surplus(margins: Margins, variance: Variance, target: Target) -> Int {
+  bell_curve_yield(margins, variance).units - 100_000 * target.units
+}
+
+// Floats can't settle a yield that's within a billionth of a percentage point of its target, so
+// claims leave that much room on each side.
+pub spec fn clearly_meets(margins: Margins, variance: Variance, target: Target) -> Bool {
+  surplus(margins, variance, target) >= 10
+}
+
+pub spec fn clearly_misses(margins: Margins, variance: Variance, target: Target) -> Bool {
+  surplus(margins, variance, target) <= -10
+}
+
+// More spread never raises a yield that ends up above one half, apart from rounding. That's true of
+// every bell curve, but the prover can't follow erf. So it's a condition of the claims that need
+// it, and reference.tests tries it.
+pub spec fn spread_never_helps(margins: Margins) -> Bool {
+  every less: Variance {
+    every more: Variance {
+      if less <= more {
+        bell_curve_yield(margins, more).units
+          <= max(bell_curve_yield(margins, less).units, 500_000_000_000) + 2
+      }
+    }
+  }
 }

@@ -28,3 +28,24 @@ test "only the yield that's rounded down agrees" {
   expect agrees_with(95.44997, limits, variance)
   expect not agrees_with(each(0, 95.44996, 95.44998, 100), limits, variance)
 }
+
+// The two tests below try `spread_never_helps`.
+fn expect_no_help(limits: Margins, less: Variance, more: Variance) {
+  expect bell_curve_yield(limits, more) <= max(bell_curve_yield(limits, less), 50) + rounding
+}
+
+test "more spread never helps, for any margins" (limits: Margins, one: Variance, other: Variance) {
+  expect_no_help(limits, min(one, other), max(one, other))
+}
+
+// Generated variances seldom land where the yield is changing, so this walks through all of them.
+test "more spread never helps, from no variance to far more than the clearance" {
+  limits = margins(each(-1, -0.000001, 0, 0.000001, 0.3, 1_000_000), each(0.000002, 1.1, 1_000_000))
+  var variance: Variance = 0
+  while variance < variance_of(1_000_000) * 1000 {
+    next = variance + 1 + variance / 50
+    expect_no_help(limits, variance, variance + 1)
+    expect_no_help(limits, variance, next)
+    variance = next
+  }
+}

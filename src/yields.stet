@@ -2,7 +2,7 @@
 // Python, so this is the only module that calls it, and each of its answers is checked here.
 import ./bell_curve { BellCurve }
 import ./lengths { Variance }
-import ./reference
+import ./reference { clearly_meets, clearly_misses, spread_never_helps, surplus }
 import ./stack { Margins, Percent, Target }
 
 const whole = 10_000_000  // 100% in a Percent's units.
@@ -95,12 +95,26 @@ pub fn at(margins: Margins, variance: Variance) -> Yields {
 // The largest variance whose bell-curve yield meets the target, or none if even perfect parts would
 // miss it. Yield falls as variance grows, so a plan meets the target just when it's within this.
 pub fn variance_budget(margins: Margins, target: Target) -> Variance? {
+  // The budget isn't too small: it leaves out no variance that meets the target.
+  claim if succeeds and spread_never_helps(margins) {
+    every variance: Variance {
+      if clearly_meets(margins, variance, target) { result is some(most) and variance <= most }
+    }
+  }
+
+  // Nor is it too large.
+  claim if succeeds and result is some(most) { not clearly_misses(margins, most, target) }
+
   if at(margins, 0).normal < target { return none }
 
   // With a sigma of twice the clearance's width, the yield is under 20%, which misses any target.
   width = margins.lower + margins.upper
-  var meets: Variance = 0, misses: Variance = width * width
+  var meets: Variance = 0, misses: Variance = width * width + 1
+  if at(margins, misses).normal >= target { panic("the search for a budget starts from a miss") }
+
   while misses - meets > 1 {
+    invariant surplus(margins, meets, target) >= -2 and surplus(margins, misses, target) <= 2
+
     middle = meets + (misses - meets) / 2
     if at(margins, middle).normal >= target { meets = middle } else { misses = middle }
   }
