@@ -73,6 +73,7 @@ pub fn Dimension.new(
   effect: Effect,
   take source: Source,
 ) -> Dimension {
+  claim result.name == old name and result.nominal == nominal and result.effect == effect
   claim result.source == old source
 
   callouts: List<Callout> = match source {

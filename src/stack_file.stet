@@ -32,8 +32,70 @@ data DimensionEntry {
 
 pub data InvalidStack { message: Text }
 
+type Shop = Map<Text, Process>
+
+// The stack has everything that the file says, in the file's order, and nothing else.
+spec fn StackFile.describes(self, stack: Stack) -> Bool {
+  stack.name == @name
+    and stack.unit == @unit
+    and stack.clearance == @clearance
+    and stack.target == @target_yield
+    and any shop: Shop {
+      is_shop_of(shop, @processes) and are_dimensions_of(stack.dimensions, @dimensions, shop)
+    }
+}
+
+// The shop has just the file's processes, each under its own name and with its own figures.
+spec fn is_shop_of(shop: Shop, entries: [ProcessEntry]) -> Bool {
+  (every name, _ in shop {
+    any entry in entries { entry.name == name }
+  })
+    and every entry in entries {
+      shop.get(entry.name) is some(process)
+        and process.name == entry.name
+        and process.sigma == entry.sigma
+        and process.tightest == entry.tightest
+    }
+}
+
+spec fn are_dimensions_of(dimensions: [Dimension], entries: [DimensionEntry], shop: Shop) -> Bool {
+  dimensions.size == entries.size and every i, entry in entries {
+    dimensions[i].name == entry.name
+      and dimensions[i].nominal == entry.nominal
+      and dimensions[i].effect == entry.effect
+      and is_source_of(dimensions[i].source, entry, shop)
+  }
+}
+
+spec fn is_source_of(source: Source, entry: DimensionEntry, shop: Shop) -> Bool {
+  match source {
+    :purchased(part) => entry.costs is none and entry.purchased == part
+    :made(offers) =>
+      entry.purchased is none and entry.costs is some(costs) and are_offers_of(offers, costs, shop)
+  }
+}
+
+// There's an offer for each of the costs, at that price, by the process of that name.
+spec fn are_offers_of(offers: [Offer], costs: Map<Text, Price>, shop: Shop) -> Bool {
+  offers.size == costs.size and every i, listed in costs.entry_list() {
+    shop.get(listed.key) == offers[i].process and offers[i].cost == listed.value
+  }
+}
+
 pub fn read(bytes: [u8]) -> Stack {
+  claim if succeeds {
+    any file: StackFile {
+      json.means_strictly(json.unmarked(bytes), file) and file.describes(result)
+    }
+  }
+
   file = json.decode_strict<StackFile>(bytes) catch e { fail InvalidStack { message: "{e}" } }
+  stack_of(file)
+}
+
+fn stack_of(file: StackFile) -> Stack {
+  claim if succeeds { file.describes(result) }
+
   dimensions = Dimensions.of(read_dimensions(file.dimensions, read_processes(file.processes)))
     else fail InvalidStack { message: "the stack has no dimensions" }
 
@@ -46,9 +108,13 @@ pub fn read(bytes: [u8]) -> Stack {
   }
 }
 
-fn read_processes(entries: [ProcessEntry]) -> Map<Text, Process> {
+fn read_processes(entries: [ProcessEntry]) -> Shop {
+  claim if succeeds { is_shop_of(result, entries) }
+
   var shop = Map<Text, Process>()
-  for entry in entries {
+  for at, entry in entries {
+    invariant is_shop_of(shop, entries[..at])
+
     if shop.has(entry.name) { fail invalid("process", entry.name, "is listed twice") }
     shop[entry.name] = Process { name: entry.name, sigma: entry.sigma, tightest: entry.tightest }
   }
@@ -56,7 +122,9 @@ fn read_processes(entries: [ProcessEntry]) -> Map<Text, Process> {
   shop
 }
 
-fn read_dimensions(entries: [DimensionEntry], shop: Map<Text, Process>) -> List<Dimension> {
+fn read_dimensions(entries: [DimensionEntry], shop: Shop) -> List<Dimension> {
+  claim if succeeds { are_dimensions_of(result, entries, shop) }
+
   var names = Set<Text>(), dimensions = List<Dimension>()
   for entry in entries {
     if names.has(entry.name) { fail invalid("dimension", entry.name, "is listed twice") }
@@ -67,7 +135,9 @@ fn read_dimensions(entries: [DimensionEntry], shop: Map<Text, Process>) -> List<
   dimensions
 }
 
-fn read_source(entry: DimensionEntry, shop: Map<Text, Process>) -> Source {
+fn read_source(entry: DimensionEntry, shop: Shop) -> Source {
+  claim if succeeds { is_source_of(result, entry, shop) }
+
   match (entry.costs, entry.purchased) {
     (some(costs), none) => :made(read_offers(entry.name, costs, shop))
     (none, some(part)) => :purchased(part)
@@ -75,7 +145,9 @@ fn read_source(entry: DimensionEntry, shop: Map<Text, Process>) -> Source {
   }
 }
 
-fn read_offers(name: Str, costs: Map<Text, Price>, shop: Map<Text, Process>) -> Offers {
+fn read_offers(name: Str, costs: Map<Text, Price>, shop: Shop) -> Offers {
+  claim if succeeds { are_offers_of(result, costs, shop) }
+
   var offers = List<Offer>()
   for process_name, cost in costs {
     process = shop.get(process_name)

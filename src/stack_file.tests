@@ -32,6 +32,25 @@ test "a stack is read with its processes and purchased parts" {
   expect pulley.margins() == Margins { lower: 2 * 160_000, upper: 2 * 240_000 }
 }
 
+// The claims take the fields' names and defaults from the types, so those are pinned here.
+test "each of a supplier's figures is read by its name, and only sigma and cost may be left out" {
+  in_full = read(sample.replace(`"plus": 0,`, `"cost": 4, "sigma": 0.02, "plus": 0.01,`))
+  expect in_full.dimensions[1].source
+    == :purchased(Purchase { plus: 0.01, minus: 0.12, sigma: 0.02, cost: 4 })
+  expect read(sample).dimensions[1].source
+    == :purchased(Purchase { plus: 0, minus: 0.12, sigma: none, cost: 0 })
+  expect problem(`"plus": 0, `, "").contains("plus")
+  expect problem(`, "minus": 0.12`, "").contains("minus")
+}
+
+test "nothing that the plan depends on is guessed when it's missing" {
+  expect problem(`, "sigma": 0.03`, "").contains("sigma")
+  expect problem(`"nominal": 15.2, `, "").contains("nominal")
+  expect problem(`"effect": "opens", `, "").contains("effect")
+  expect problem(`"min": 0.1, `, "").contains("min")
+  expect problem(`"target_yield": 99.73,`, "").contains("target_yield")
+}
+
 test "a purchased part can't also be given a process" {
   expect problem(`"purchased"`, `"costs": {"grind": 1}, "purchased"`)
     == `the dimension "bearing" needs "costs" or "purchased", but not both`
