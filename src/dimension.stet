@@ -39,13 +39,16 @@ pub type Dimension {
     @callouts.size == offers.size and every i, offer in offers { is_held(offer, @callouts[i]) }
   }
 
-// The callout is for this offer, at its price, and the machine can hold the tolerance.
+// The callout is for this offer, at its price, and the machine can hold the tolerance. That's the
+// same each way, as the average gap assumes, and no wider than it has to be.
 pub spec fn is_held(offer: Offer, callout: Callout) -> Bool {
   callout.process == offer.process.name
     and callout.cost == offer.cost
     and callout.sigma == offer.process.sigma
     and min(callout.plus, callout.minus) >= offer.process.tightest
     and min(callout.plus, callout.minus).units >= 3 * offer.process.sigma.units
+    and callout.plus == callout.minus
+    and (callout.plus == offer.process.tightest or callout.plus.units == 3 * callout.sigma.units)
 }
 
 // The callout is the part just as its supplier sells it.
