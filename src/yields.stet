@@ -33,6 +33,34 @@ pub spec fn is_chebyshev_floor(floor: Percent, margins: Margins, variance: Int) 
   floor.units * square <= (square - 4 * variance) * 10_000_000 < (floor.units + 1) * square
 }
 
+// The floor never promises too much. Take any batch of assemblies, with each gap given as its
+// distance above the average. If the batch varies no more than the plan says, at least the floor's
+// share fits.
+pub proof fn floor_holds_for_any_batch(
+  floor: Percent,
+  margins: Margins,
+  variance: Variance,
+  gaps: [Int],
+) {
+  require is_chebyshev_floor(floor, margins, variance)
+  require gaps.sum(gap => gap * gap) <= 4 * variance * gaps.size
+  claim gaps.count(gap => -margins.lower <= gap <= margins.upper) * 10_000_000
+    >= floor.units * gaps.size
+
+  if margins.lower > 0 and margins.upper > 0 { misfits_add_spread(margins, gaps) }
+}
+
+// Each gap that doesn't fit adds at least the nearer margin's square to the sum of squares.
+proof fn misfits_add_spread(margins: Margins, gaps: [Int]) {
+  require margins.lower > 0 and margins.upper > 0
+
+  spec margin = min(margins.lower, margins.upper)
+  claim (gaps.size - gaps.count(gap => -margins.lower <= gap <= margins.upper)) * (margin * margin)
+    <= gaps.sum(gap => gap * gap)
+
+  if gaps.size > 0 { misfits_add_spread(margins, gaps[..gaps.size - 1]) }
+}
+
 fn chebyshev_floor(margins: Margins, variance: Variance) -> Percent {
   claim is_chebyshev_floor(result, margins, variance)
   claim result >= 0
