@@ -7,15 +7,29 @@ import ./stack { Percent, Stack }
 import ./yields { Yields }
 
 pub fn report(stack: Stack, outcome: Outcome) -> Text {
-  sections = [
-    heading(stack),
-    verdict(stack, outcome),
-    dimension_table(stack, outcome),
-    totals(outcome),
-    bell_curve_note(stack, outcome.yields),
-  ]
+  // The sections' own claims say what's in them. This says that they reach the reader as they are.
+  claim result
+    == heading(stack)
+      + "\n\n"
+      + verdict(stack, outcome)
+      + "\n\n"
+      + dimension_table(stack, outcome)
+      + "\n"
+      + totals(outcome)
+      + "\n"
+      + bell_curve_note(stack, outcome.yields)
+      + "\n"
 
-  sections.map(section => section.trim_end()).join("\n\n") + "\n"
+  """
+    {heading(stack)}
+
+    {verdict(stack, outcome)}
+
+    {dimension_table(stack, outcome)}
+    {totals(outcome)}
+    {bell_curve_note(stack, outcome.yields)}
+
+    """
 }
 
 fn heading(stack: Stack) -> Text {
@@ -25,20 +39,43 @@ fn heading(stack: Stack) -> Text {
 }
 
 fn verdict(stack: Stack, outcome: Outcome) -> Text {
+  claim match outcome.verdict {
+    :cheapest(_) =>
+      result.starts_with("This plan meets the target, and is proved to be the cheapest")
+    :not_proved_cheapest(_) => result.starts_with(
+      "This plan meets the target, but a cheaper one may exist."
+    ) and not result.contains("cheapest")
+    :out_of_reach(_) => result.starts_with("THE TARGET IS OUT OF REACH")
+  }
+
+  claim if outcome.verdict is :out_of_reach(culprit) and outcome.plan.variance > 0 {
+    result.contains("Most responsible for the spread: {stack.dimensions[culprit].name},")
+  }
+
   match outcome.verdict {
     :cheapest(progress) => """
       This plan meets the target, and is proved to be the cheapest that does.
       {costs_so_far(progress)}, and an exhaustive search {outcome.plan.cost}.
       """
-    :not_proved_cheapest(progress) => """
-      This plan meets the target, but a cheaper one may exist.
-      {costs_so_far(progress)}. The exhaustive search stopped at its --proof-limit.
-      """
+    :not_proved_cheapest(progress) => unproved(progress)
     :out_of_reach(culprit) => shortfall(stack, outcome, culprit)
   }
 }
 
+fn unproved(progress: Progress) -> Text {
+  claim result.starts_with("This plan meets the target, but a cheaper one may exist.")
+  claim not result.contains("cheapest")
+
+  """
+    This plan meets the target, but a cheaper one may exist.
+    {costs_so_far(progress)}. The exhaustive search stopped at its --proof-limit.
+    """
+}
+
 fn costs_so_far(progress: Progress) -> Text {
+  // With no "pe", this can't hold the word "cheapest".
+  claim every i in 1..result.size { not (result[i - 1] == 'p' and result[i] == 'e') }
+
   "Tightening gave a cost of {progress.tightened}, swaps {progress.swapped}"
 }
 
@@ -89,7 +126,7 @@ fn dimension_table(stack: Stack, outcome: Outcome) -> Text {
 
   text = unicode.format_table(rows, [:left, :right, :left, :left, :right, :right])
   if not stack.dimensions.any(has_assumed_sigma) { return text }
-  "{text}* No sigma was given. Both yields below assume a sixth of the tolerance band."
+  "{text}* No sigma was given. Both yields below assume a sixth of the tolerance band.\n"
 }
 
 fn tolerance(callout: Callout) -> Text {
@@ -113,6 +150,9 @@ fn totals(outcome: Outcome) -> Text {
 }
 
 fn bell_curve_note(stack: Stack, yields: Yields) -> Text {
+  claim result.ends_with("is met even without it, if the parts are independent.")
+    == (yields.floor >= stack.target)
+
   reliance = "{yields.normal - yields.floor} points of the yield depend on assuming a bell curve."
   if yields.normal < stack.target { return reliance }
   if yields.floor < stack.target { return "{reliance}\nWithout it, the target isn't assured." }
