@@ -2,6 +2,7 @@
 import unicode
 import ./dimension { Callout, Dimension }
 import ./lengths { Length, Variance }
+import ./plan { Plan }
 import ./planner { Outcome, Progress }
 import ./stack { Percent, Stack }
 import ./yields { Yields }
@@ -108,28 +109,59 @@ fn shortfall(stack: Stack, outcome: Outcome, culprit: Size) -> Text {
   lines.join("\n")
 }
 
+const dimension_columns: List<unicode.Align> = [:left, :right, :left, :left, :right, :right]
+
 fn dimension_table(stack: Stack, outcome: Outcome) -> Text {
+  claim result.starts_with(
+    unicode.format_table(dimension_rows(stack, outcome.plan), dimension_columns)
+  )
+
+  text = unicode.format_table(dimension_rows(stack, outcome.plan), dimension_columns)
+  if not stack.dimensions.any(has_assumed_sigma) { return text }
+  "{text}* No sigma was given. Both yields below assume a sixth of the tolerance band.\n"
+}
+
+fn dimension_rows(stack: Stack, plan: Plan) -> List<List<Text>> {
+  // Each dimension has one row, which shows its own callout, under the right headings.
+  claim result.size == 1 + stack.dimensions.size
+  claim result[0] == ["Dimension", "Nominal", "Tolerance", "Process", "Cost", "Variance"]
+  claim every i, dimension in stack.dimensions {
+    (row, callout) = (result[1 + i], plan.callouts[i])
+    row.size == 6
+      and row[0] == dimension.name
+      and row[1] == short(dimension.nominal)
+      and row[2] == tolerance(callout)
+      and (if callout.process is some(process) {
+        row[3] == process
+      } else {
+        row[3].starts_with("purchased")
+      })
+      and row[4] == callout.cost.text()
+  }
+
   var rows: List<List<Text>> = [
     ["Dimension", "Nominal", "Tolerance", "Process", "Cost", "Variance"],
   ]
   for i, dimension in stack.dimensions {
-    callout = outcome.plan.callouts[i]
+    callout = plan.callouts[i]
     rows.push([
       dimension.name,
       short(dimension.nominal),
       tolerance(callout),
       callout.process else if has_assumed_sigma(dimension) { "purchased*" } else { "purchased" },
       callout.cost.text(),
-      share(callout.variance(), outcome.plan.variance),
+      share(callout.variance(), plan.variance),
     ])
   }
 
-  text = unicode.format_table(rows, [:left, :right, :left, :left, :right, :right])
-  if not stack.dimensions.any(has_assumed_sigma) { return text }
-  "{text}* No sigma was given. Both yields below assume a sixth of the tolerance band.\n"
+  rows
 }
 
 fn tolerance(callout: Callout) -> Text {
+  // Neither side is dropped, or shown as the other.
+  claim result == "+{short(callout.plus)}/-{short(callout.minus)}"
+    or (result == "±{short(callout.plus)}" and callout.plus == callout.minus)
+
   if callout.plus == callout.minus { return "±{short(callout.plus)}" }
   "+{short(callout.plus)}/-{short(callout.minus)}"
 }
@@ -139,14 +171,25 @@ fn has_assumed_sigma(dimension: Dimension) -> Bool {
 }
 
 fn totals(outcome: Outcome) -> Text {
+  claim result == unicode.format_table(total_rows(outcome), total_columns)
+
+  unicode.format_table(total_rows(outcome), total_columns)
+}
+
+const total_columns: List<unicode.Align> = [:left, :right]
+
+fn total_rows(outcome: Outcome) -> List<List<Text>> {
+  claim result.size == 3
+  claim result[0] == ["Total cost", "{outcome.plan.cost}"]
+  claim result[1][..2] == ["Yield on a bell curve", "{outcome.yields.normal}%"]
+  claim result[2][..2] == ["Floor for any distribution", "{outcome.yields.floor}%"]
+
   (normal, floor) = (outcome.yields.normal, outcome.yields.floor)
-  rows: List<List<Text>> = [
+  [
     ["Total cost", outcome.plan.cost.text()],
     ["Yield on a bell curve", "{normal}%", "about {misfits(normal)} in a million don't fit"],
     ["Floor for any distribution", "{floor}%", "at most {misfits(floor)} in a million don't fit"],
   ]
-
-  unicode.format_table(rows, [:left, :right])
 }
 
 fn bell_curve_note(stack: Stack, yields: Yields) -> Text {
@@ -168,7 +211,11 @@ fn share(part: Variance, total: Variance) -> Text {
 
 fn percent(value: Percent) -> Text { "{value.text().without_trailing_zeros()}%" }
 
-fn short(length: Length) -> Text { length.text().without_trailing_zeros() }
+fn short(length: Length) -> Text {
+  claim result == length.text().without_trailing_zeros()  // No digit is rounded away.
+
+  length.text().without_trailing_zeros()
+}
 
 fn gap_text(half_millionths: i128) -> Text {
   stack.in_units(half_millionths).to_fixed(7).without_trailing_zeros()
