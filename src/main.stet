@@ -25,7 +25,37 @@ fn complain(exit_code: u8, message: Str) -> u8 {
   io.report(exit_code, "tolplan: {system.unquoted_line(message)}")
 }
 
+// The only report that's printed is the one on the planner's outcome, for the stack that was read.
+claim before io.write_stdout(text) {
+  any io.Reader.read_all(_) returned bytes {
+    any stack_file.read(source) returned stack {
+      any planner.plan_for(planned, _) returned outcome {
+        any report.report(described, shown) returned written {
+          source == bytes
+            and identical(planned, stack)
+            and identical(described, stack)
+            and identical(shown, outcome)
+            and text == written.bytes
+        }
+      }
+    }
+  }
+}
+
 fn main() -> u8 {
+  claim never uses Stdout except [io.write_stdout, cli.read, cli.report]  // cli prints --help.
+  claim io.write_stdout.calls.size <= 1
+
+  // Once there's a report, the exit code says whether the target is met.
+  claim if io.write_stdout returned _ {
+    every planner.plan_for(_, _) returned outcome {
+      result == if outcome.verdict is :out_of_reach(_) { 1 } else { 0 }
+    }
+  }
+
+  // With no report, it's 0 only for --help.
+  claim if cli.report never called and not (io.write_stdout returned _) { result >= 2 }
+
   options = cli.read<Options>("tolplan") catch e { return cli.report(e) }
   bytes = io.reader_or_stdin(options.file.path()).read_all() catch e {
     return complain(bad_input, "{e}")
