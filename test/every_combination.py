@@ -1,8 +1,10 @@
 #!/usr/bin/env python3
 """Checks the built program's printed reports against trying every combination, on random stacks.
 
-This covers what lies outside the claims: reading the file, the average gap, Python and the report.
+This goes from the file to the printed page, so it covers what lies outside the claims: the fields'
+names and defaults, the bell curve itself, and how numbers and tables are written.
 """
+import collections
 import itertools
 import json
 import math
@@ -10,6 +12,7 @@ import os
 import random
 import re
 import subprocess
+from concurrent.futures import ThreadPoolExecutor
 from decimal import Decimal
 from fractions import Fraction
 
@@ -47,6 +50,33 @@ def random_stack(rng):
     }
 
 
+def odd_stack(rng):
+    """A random stack with some figures left out or 0, and perhaps its average gap on a limit."""
+    stack = random_stack(rng)
+    all_perfect = rng.random() < 0.1
+    for process in stack["processes"]:
+        if all_perfect or rng.random() < 0.2:
+            process["sigma"] = 0
+        if rng.random() < 0.3:
+            del process["tightest"]
+    for part in purchased_parts(stack):
+        for key in ["plus", "minus", "sigma"]:
+            if all_perfect or rng.random() < 0.25:
+                part[key] = 0
+        for key in ["sigma", "cost"]:
+            if rng.random() < 0.4:
+                del part[key]
+    if rng.random() < 0.15:
+        mean = mean_gap(stack["dimensions"])
+        low = mean - rng.choice([0, exact("0.2")])
+        stack["clearance"] = {"min": float(low), "max": float(low + exact("0.2"))}
+    return stack
+
+
+def purchased_parts(stack):
+    return [dimension["purchased"] for dimension in stack["dimensions"] if "purchased" in dimension]
+
+
 def mean_gap(dimensions):
     total = 0
     for dimension in dimensions:
@@ -56,19 +86,29 @@ def mean_gap(dimensions):
     return total
 
 
+def margins_of(stack):
+    mean = mean_gap(stack["dimensions"])
+    return [mean - exact(stack["clearance"]["min"]), exact(stack["clearance"]["max"]) - mean]
+
+
 def menu(dimension, shop):
     """Maps each way of getting the dimension to its cost and sigma."""
     if part := dimension.get("purchased"):
-        return {"purchased": (exact(part["cost"]), exact(part["sigma"]))}
+        cost = exact(part.get("cost", 0))
+        if "sigma" in part:
+            return {"purchased": (cost, exact(part["sigma"]))}
+        sixth = (exact(part["plus"]) + exact(part["minus"])) / 6
+        return {"purchased*": (cost, Fraction(math.ceil(sixth * 10**6), 10**6))}
     return {name: (exact(cost), exact(shop[name]["sigma"])) for name, cost in dimension["costs"].items()}
 
 
-def figures(stack, picks):
+def figures(margins, picks):
     """Returns the cost, and both yields as percentages."""
-    mean = mean_gap(stack["dimensions"])
-    margins = [mean - exact(stack["clearance"]["min"]), exact(stack["clearance"]["max"]) - mean]
     variance = sum(sigma**2 for _, sigma in picks)
-    normal = 50 * sum(math.erf(margin / math.sqrt(2 * variance)) for margin in margins)
+    if variance == 0:
+        normal = 100 if min(margins) >= 0 else 0
+    else:
+        normal = 50 * sum(math.erf(margin / math.sqrt(2 * variance)) for margin in margins)
     floor = 100 * max(0, 1 - variance / min(margins) ** 2) if min(margins) > 0 else 0
     return sum(cost for cost, _ in picks), normal, floor
 
@@ -79,46 +119,121 @@ def check_tolerance(dimension, shop, tolerance, process):
         assert tolerance == (f"±{plus}" if plus == minus else f"+{plus}/-{minus}")
     else:
         held = exact(tolerance.removeprefix("±"))
-        assert held >= 3 * exact(shop[process]["sigma"]) and held >= exact(shop[process]["tightest"])
+        assert held == max(3 * exact(shop[process]["sigma"]), exact(shop[process].get("tightest", 0)))
 
 
-def check(stack):
-    run = subprocess.run([os.environ["PROGRAM"], "-"], input=json.dumps(stack), capture_output=True, encoding="utf-8")
+def check_table(stack, menus, rows):
+    """Returns the cost and sigma of what each row calls for."""
+    shop = {process["name"]: process for process in stack["processes"]}
+    picks, shares = [], []
+    for dimension, choices in zip(stack["dimensions"], menus):
+        nominal, tolerance, process, cost, share = rows[dimension["name"]]
+        check_tolerance(dimension, shop, tolerance, process)
+        assert exact(nominal) == exact(dimension["nominal"]) and exact(cost) == choices[process][0]
+        picks.append(choices[process])
+        shares.append(share)
+
+    variance = sum(sigma**2 for _, sigma in picks)
+    for share, (_, sigma) in zip(shares, picks):
+        assert abs(exact(share[:-1]) - 100 * sigma**2 / variance) <= exact("0.05") if variance else share == "-"
+    return picks
+
+
+def printed_yield(cells):
+    """Returns a row's percentage, having checked the misfits that are beside it."""
+    percent = exact(cells[0].removesuffix("%"))
+    assert f" {math.ceil((100 - percent) * 10_000):,} in a million" in cells[1]
+    return percent
+
+
+def check_totals(stack, report, rows, cost, normal, floor):
+    shown_normal = printed_yield(rows["Yield on a bell curve"])
+    shown_floor = printed_yield(rows["Floor for any distribution"])
+    assert exact(rows["Total cost"][0]) == cost
+    assert -1e-9 < normal - float(shown_normal) < 1.0001e-5
+    assert 0 <= floor - shown_floor < exact("0.00001")
+
+    target = exact(stack["target_yield"])
+    assert exact(re.search(r"(\S+) points of the yield", report)[1]) == shown_normal - shown_floor
+    assert ("is met even without it" in report) == (floor >= target)
+    assert ("isn't assured" in report) == (floor < target <= shown_normal)
+
+
+def check_shortfall(margins, menus, picks, report):
+    best = [min(sigma for _, sigma in choices.values()) for choices in menus]
+    assert [sigma for _, sigma in picks] == best
+    assert re.findall(r"for the spread: (\w+),", report) == ([f"d{best.index(max(best))}"] if any(best) else [])
+    assert ("isn't inside the clearance" in report) == (min(margins) <= 0)
+
+    advice = re.search(r"(widen|narrow) the gap by (\S+)", report)
+    shift = exact(advice[2]) * (1 if advice[1] == "widen" else -1) if advice else 0
+    assert margins[0] + shift == margins[1] - shift
+
+
+def check(stack, proof_limit):
+    """Returns the kinds of case that the stack turned out to be."""
+    options = [] if proof_limit is None else ["--proof-limit", str(proof_limit)]
+    command = [os.environ["PROGRAM"], *options, "-"]
+    run = subprocess.run(command, input=json.dumps(stack), capture_output=True, encoding="utf-8")
     assert run.stderr == "", run.stderr
-    rows = {cells[0]: cells[1:] for cells in (re.split("  +", line) for line in run.stdout.splitlines())}
+    report = run.stdout
+    rows = {cells[0]: cells[1:] for cells in (re.split("  +", line) for line in report.splitlines())}
     shop = {process["name"]: process for process in stack["processes"]}
     menus = [menu(dimension, shop) for dimension in stack["dimensions"]]
+    margins = margins_of(stack)
+    parts = purchased_parts(stack)
 
-    picks = []
-    for dimension, choices in zip(stack["dimensions"], menus):
-        _, tolerance, process, cost, _ = rows[dimension["name"]]
-        check_tolerance(dimension, shop, tolerance, process)
-        assert exact(cost) == choices[process][0]
-        picks.append(choices[process])
+    heading = re.search(r"Clearance (\S+) to (\S+) mm, average gap (\S+) mm, target yield (\S+)%", report)
+    given = [stack["clearance"]["min"], stack["clearance"]["max"], mean_gap(stack["dimensions"]), stack["target_yield"]]
+    assert [exact(number) for number in heading.groups()] == [exact(number) for number in given]
+    assert ("* No sigma was given" in report) == any("sigma" not in part for part in parts)
 
-    cost, normal, floor = figures(stack, picks)
-    assert exact(rows["Total cost"][0]) == cost
-    assert -1e-9 < normal - float(rows["Yield on a bell curve"][0][:-1]) < 1.0001e-5
-    assert 0 <= floor - exact(rows["Floor for any distribution"][0][:-1]) < exact("0.00001")
+    picks = check_table(stack, menus, rows)
+    cost, normal, floor = figures(margins, picks)
+    check_totals(stack, report, rows, cost, normal, floor)
 
-    everything = (figures(stack, rival) for rival in itertools.product(*(m.values() for m in menus)))
+    everything = (figures(margins, rival) for rival in itertools.product(*(m.values() for m in menus)))
     costs = [price for price, fits, _ in everything if fits >= stack["target_yield"]]
-    if costs:
-        assert run.returncode == 0 and "proved to be the cheapest" in run.stdout
-        assert cost == min(costs) and normal >= stack["target_yield"]
+    assert ("OUT OF REACH" in report) == (not costs) and run.returncode == (0 if costs else 1)
+    if not costs:
+        verdict = "out of reach"
+        assert "cheapest" not in report
+        check_shortfall(margins, menus, picks, report)
+    elif proof_limit is not None and "a cheaper one may exist" in report:
+        verdict = "not proved"
+        assert "cheapest" not in report and normal >= stack["target_yield"]
     else:
-        best = [min(sigma for _, sigma in choices.values()) for choices in menus]
-        assert run.returncode == 1 and f"for the spread: d{best.index(max(best))}," in run.stdout
-    return bool(costs)
+        verdict = "cheapest"
+        assert "proved to be the cheapest" in report
+        assert cost == min(costs) and normal >= stack["target_yield"]
+
+    kinds = {
+        verdict: True,
+        "cheapest within a low limit": verdict == "cheapest" and proof_limit is not None,
+        "a part with no sigma": any("sigma" not in part for part in parts),
+        "a part with no cost": any("cost" not in part for part in parts),
+        "a part with one zero side": any((part["plus"] == 0) != (part["minus"] == 0) for part in parts),
+        "a sigma of 0 among others": any(s == 0 for _, s in picks) and any(s > 0 for _, s in picks),
+        "no spread at all": all(sigma == 0 for _, sigma in picks),
+        "an average gap on a limit": min(margins) == 0,
+    }
+    return [kind for kind, applies in kinds.items() if applies]
+
+
+def check_all(cases):
+    seen = collections.Counter()
+    with ThreadPoolExecutor(4) as pool:
+        checks = [(pool.submit(check, stack, proof_limit), stack, proof_limit) for stack, proof_limit in cases]
+    for outcome, stack, proof_limit in checks:
+        if outcome.exception():
+            print(f"With a proof limit of {proof_limit}: {json.dumps(stack)}")
+        seen.update(outcome.result())
+    return seen
 
 
 rng = random.Random(1)
-reached = 0
-for _ in range(120):
-    stack = random_stack(rng)
-    try:
-        reached += check(stack)
-    except Exception:
-        print(json.dumps(stack))
-        raise
+reached = check_all((random_stack(rng), None) for _ in range(120))["cheapest"]
 assert 30 < reached < 100, f"{reached} of the targets were in reach, so one outcome is hardly tested"
+
+seen = check_all((odd_stack(rng), rng.choice([None, rng.randint(0, 12)])) for _ in range(280))
+assert len(seen) == 10 and min(seen.values()) >= 15, f"some kind of case is hardly tested: {seen}"
