@@ -218,5 +218,7 @@ fn short(length: Length) -> Text {
 }
 
 fn gap_text(half_millionths: i128) -> Text {
-  stack.in_units(half_millionths).to_fixed(7).without_trailing_zeros()
+  (sign, size) = (if half_millionths < 0 { "-" } else { "" }, half_millionths.abs())
+  fraction = 5 * Int(size % 2_000_000)
+  "{sign}{size / 2_000_000}.{fraction.zero_pad(7)}".without_trailing_zeros()
 }

@@ -94,3 +94,10 @@ test "no dimension is blamed for a spread that doesn't exist" {
   )
   expect text.contains("OUT OF REACH") and not text.contains("responsible")
 }
+
+// A float has too few digits for this.
+test "the average gap is printed exactly, however large it is" {
+  expect gap_text(4_000_000_000_000_003) == "2000000000.0000015"
+  expect gap_text(-4_000_000_000_000_003) == "-2000000000.0000015"
+  expect gap_text(-1) == "-0.0000005" and gap_text(0) == "0" and gap_text(20_000_000) == "10"
+}
