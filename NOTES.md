@@ -18,6 +18,8 @@
    I'm told which dimension is most responsible.
 6. The floor is never more than Chebyshev's inequality gives, and I'm never shown a bell-curve yield
    that's below it.
+7. The plan is for the stack in my file, and the report shows that plan.
+8. A wrong yield from Python, too high or too low, gets me an error and never a report.
 
 ## Other rules that a user would notice
 - Yields are rounded down to five places, and misfits per million are rounded up. A gap that's exactly

@@ -60,7 +60,8 @@ failed.
   that and it's wider.
 - `costs` lists the processes that can make a dimension, each with its price for that dimension.
 - A `purchased` part has its supplier's `plus` and `minus`, and is taken to average the middle of
-  them. Its `cost` may be left out. So may its `sigma`, which is then a sixth of the band.
+  them. Its `cost` may be left out. So may its `sigma`, which is then a sixth of the band,
+  rounded up to six places.
 - Lengths have up to six decimal places and reach 1,000,000. Costs have two and reach 1,000,000,000.
 
 Both yields assume that the parts are independent, that the sigmas are right, and that each process
@@ -68,33 +69,59 @@ is centered on its nominal.
 
 ## How it searches
 Python's `statistics.NormalDist`, in a sandbox with no network and none of your files, gives the normal
-yields. From those the planner finds the *budget*: the most variance that still meets the target. It
-starts with the cheapest processes, tightens whichever dimension buys the most yield for the money
-until it's within the budget, and then looks for cheaper swaps. Last, an exhaustive search either
-confirms that plan or finds the cheapest.
+yields, and the planner checks each against a formula of its own. From those it finds the *budget*:
+the most variance that still meets the target. It starts with the cheapest processes, tightens
+whichever dimension buys the most yield for the money until it's within the budget, and then looks for
+cheaper swaps. Last, an exhaustive search either confirms that plan or finds the cheapest.
 
 That search stops after `--proof-limit` partial plans, ten million by default, which can take 500 MB.
 The report then says that a cheaper plan may exist. With five processes for each dimension, a stack
 of 500 is settled in about a second, and one of 3,500 gets an unproved plan in about a minute.
 
 ## What's proved, checked and tested
-**Proved,** for any stack as it was read, and whatever Python answers:
-- Each made dimension gets one of its own processes, at its price, and a tolerance no tighter than
-  three sigmas or that process's `tightest`.
+**Proved,** for any run that prints a report, and whatever Python answers:
+- The stack that's planned is the one in the file: each name, nominal, effect, sigma, `tightest`,
+  price, `plus` and `minus`, the clearance and the target.
+- Each made dimension gets one of its own processes, at its price. Its tolerance is ±3 sigma or that
+  process's `tightest`, whichever is wider.
 - Each purchased part keeps its supplier's tolerance.
 - The total cost and variance are the sums of the dimensions'.
-- If the exhaustive search finishes, no combination within the budget costs less than its plan. Only
-  then is a plan called cheapest.
-- The target is called out of reach only if no combination is within the budget. The dimension that's
-  named then varies at least as much, at its best, as any other does at its best.
-- The floor is Chebyshev's bound for the nearer limit, rounded down, given the average gap.
+- The average gap, and its distance from each limit, follow from the nominals, their effects, the
+  middle of each purchased part's tolerance and the clearance.
+- The floor is Chebyshev's bound for the nearer limit, rounded down. In any batch of assemblies that
+  strays from the average gap no more than the plan's variance says, at least that share fits.
+- If a plan is called cheapest, no combination that meets the target costs less.
+- The target is called out of reach only if no combination meets it. The dimension that's named then
+  varies at least as much, at its best, as any other does at its best.
+- The report's verdict is the planner's, and that of an unproved plan never has the word "cheapest".
+  Each row has its own dimension's name, nominal, tolerance, process and cost, and the total cost and
+  both yields are the plan's.
+- That report is all that goes to standard output. Once it's written, the exit code is 1 if the target
+  is out of reach, and 0 if it isn't.
+
+**Where those proofs stop:**
+- "Cheapest" and "out of reach" rest on the checks below, and on two things that are only tested. One
+  is that the planner's own formula for the bell curve is right. The other is that, by that formula,
+  more spread never raises a yield to above 50%, or further above it.
+- They leave out a combination whose yield is within a billionth of a percentage point of the target.
+  Floats could put that on either side.
+- The report's proofs end at the cells of its tables. Lining them up, and dropping trailing zeros from
+  a length, are left to Stet's library.
+- Nothing proves that a good file is accepted, that a run ends with a report, or that the exhaustive
+  search finishes within its limit.
 
 **Checked on every run,** with no report if the check fails:
-- Each yield from Python is a probability, and isn't below its floor.
+- Each yield from Python, including those that set the budget, is a probability and isn't below its
+  floor. It also matches the planner's own formula to its last printed place, so it's neither too high
+  nor too low.
+- The search for the budget starts between a variance that meets the target and one that misses it.
 - The final plan's own yield meets the target, or misses it if it's called out of reach.
 - The plan that the exhaustive search traces back has the cost that it found, and is within the budget.
 
-**Only tested:** reading the file, working out the average gap, Python's probabilities and the budget
-that comes from them, the order of tightening and swaps, that a run ends, and printing the report. The
-floor can't catch a yield that's too high. Small stacks are compared with trying every combination:
-1,500 inside the program, and 120 through its printed reports.
+**Only tested:** all that's left above, the fields' names and defaults, the refusal of bad input, the
+order of tightening and swaps, and the rest of the report, such as its heading, the shares of variance,
+the misfits in a million and the advice on centering.
+
+Small stacks are compared with trying every combination: 1,500 inside the program, and 400 through its
+printed reports. Those include purchased parts with no sigma, no cost or a zero side, sigmas of 0, gaps
+that average on a limit, and searches that stop at `--proof-limit`.

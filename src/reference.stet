@@ -3,7 +3,7 @@
 import ./lengths { Variance }
 import ./stack { Margins, Percent, Target }
 
-// A percentage that's a hundred thousand times as fine as those in a report.
+// A percentage with five more places than those in a report.
 pub type FinePercent = Decimal(10)
 
 // The share of gaps that are within both margins, if they follow a bell curve. It's rounded down.
