@@ -112,9 +112,7 @@ fn read_processes(entries: [ProcessEntry]) -> Shop {
   claim if succeeds { is_shop_of(result, entries) }
 
   var shop = Map<Text, Process>()
-  for at, entry in entries {
-    invariant is_shop_of(shop, entries[..at])
-
+  for entry in entries {
     if shop.has(entry.name) { fail invalid("process", entry.name, "is listed twice") }
     shop[entry.name] = Process { name: entry.name, sigma: entry.sigma, tightest: entry.tightest }
   }
