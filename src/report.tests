@@ -95,6 +95,14 @@ test "no dimension is blamed for a spread that doesn't exist" {
   expect text.contains("OUT OF REACH") and not text.contains("responsible")
 }
 
+test "parts that don't vary owe nothing to the bell curve, even with the gap on a limit" {
+  text = report_on(
+    `{"name": "Gauge", "clearance": {"min": 0, "max": 1}, "target_yield": 90, "dimensions": [{"name": "block", "nominal": 1, "effect": "opens", "purchased": {"plus": 0, "minus": 0}}]}`
+  )
+  expect text.contains("Floor for any distribution  100.00000%")
+  expect text.contains("\n0.00000 points of the yield") and text.contains("is met even without it")
+}
+
 // A float has too few digits for this.
 test "the average gap is printed exactly, however large it is" {
   expect gap_text(4_000_000_000_000_003) == "2000000000.0000015"
