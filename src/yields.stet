@@ -87,6 +87,9 @@ pub spec fn Yields.are_for(self, margins: Margins, variance: Variance) -> Bool {
 fn checked(chance: F64, margins: Margins, variance: Variance) -> Yields {
   claim if succeeds { result.are_for(margins, variance) }
 
+  // A gap that doesn't vary has only one distribution, so none of its yield rests on a bell curve.
+  claim if succeeds and variance == 0 { result.floor == result.normal }
+
   if not (0.0 <= chance <= 1.0) { fail YieldError.not_a_probability }
   units = (chance * F64(whole)).to_int(0, whole) else panic("a probability is at most 100%")
   normal = Percent.units(units)
