@@ -50,7 +50,7 @@ test "no plan can mend a gap that's outside the clearance on average, or on its 
 test "a wrong yield from Python can't put a target out of reach" {
   BellCurve.chances_between.answer_next(:ok([0.5]))  // About perfect parts, so there's no budget.
   on_the_edge = stack_of([made([(1, 0)])], Clearance { min: 0, max: 1 })
-  expect plan_for(on_the_edge, ample) fails YieldError.off_the_curve
+  expect plan_for(on_the_edge, ample) fails YieldError.below_floor
 }
 
 // Were the low answer believed, the budget would shut out the cheap process. The dear one would

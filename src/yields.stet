@@ -27,6 +27,8 @@ pub table YieldError | message: LogLine {
 // mean. Margins are in half-millionths, so a variance is multiplied by 4 to match their square.
 pub spec fn is_chebyshev_floor(floor: Percent, margins: Margins, variance: Int) -> Bool {
   margin = min(margins.lower, margins.upper)
+  if variance == 0 and margin >= 0 { return floor == 100 }  // A gap that's on a limit fits.
+
   square = margin * margin
   if margin <= 0 or 4 * variance >= square { return floor == 0 }
 
@@ -47,14 +49,15 @@ pub proof fn floor_holds_for_any_batch(
   claim gaps.count(gap => -margins.lower <= gap <= margins.upper) * 10_000_000
     >= floor.units * gaps.size
 
-  if margins.lower > 0 and margins.upper > 0 { misfits_add_spread(margins, gaps) }
+  if margins.lower >= 0 and margins.upper >= 0 { misfits_add_spread(margins, gaps) }
 }
 
-// Each gap that doesn't fit adds at least the nearer margin's square to the sum of squares.
+// Each gap that doesn't fit adds at least the nearer margin's square to the sum of squares. If
+// that's 0, it still adds 1.
 proof fn misfits_add_spread(margins: Margins, gaps: [Int]) {
-  require margins.lower > 0 and margins.upper > 0
+  require margins.lower >= 0 and margins.upper >= 0
 
-  spec margin = min(margins.lower, margins.upper)
+  spec margin = max(min(margins.lower, margins.upper), 1)
   claim (gaps.size - gaps.count(gap => -margins.lower <= gap <= margins.upper)) * (margin * margin)
     <= gaps.sum(gap => gap * gap)
 
@@ -66,6 +69,7 @@ fn chebyshev_floor(margins: Margins, variance: Variance) -> Percent {
   claim result >= 0
 
   margin = margins.nearest()
+  if variance == 0 and margin >= 0 { return 100 }
   if margin <= 0 { return 0 }
 
   square = margin * margin

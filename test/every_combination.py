@@ -106,10 +106,10 @@ def figures(margins, picks):
     """Returns the cost, and both yields as percentages."""
     variance = sum(sigma**2 for _, sigma in picks)
     if variance == 0:
-        normal = 100 if min(margins) >= 0 else 0
+        normal = floor = 100 if min(margins) >= 0 else 0
     else:
         normal = 50 * sum(math.erf(margin / math.sqrt(2 * variance)) for margin in margins)
-    floor = 100 * max(0, 1 - variance / min(margins) ** 2) if min(margins) > 0 else 0
+        floor = 100 * max(0, 1 - variance / min(margins) ** 2) if min(margins) > 0 else 0
     return sum(cost for cost, _ in picks), normal, floor
 
 
