@@ -1,4 +1,5 @@
 // These tests run the real main on a simulated machine.
+import sim
 import server/scenarios { CommandResult, run_command }
 import ./bell_curve { BellCurve }
 
@@ -47,5 +48,23 @@ test "a wrong answer from Python exits with 3, and prints no plan" with scenario
       exit_code: 3,
       stderr: "tolplan: Python gave a yield below Chebyshev's floor, which is impossible\n",
     }
+  })
+}
+
+// A call panics like this if Python raises an exception, or its process is killed.
+type DeadPython {}
+
+DeadPython is BellCurve {
+  fn chances_between(self, _low: F64, _high: F64, _sigmas: [F64]) -> BellCurve.chances_between {
+    panic("the library's process ended")
+  }
+}
+
+test "a Python that crashes exits with 3, and prints no plan"
+    with scenarios, BellCurve = DeadPython {} {
+  sim.allow_panics(1)
+  with_tool(() => {
+    expect run_command("gearbox")
+      == CommandResult { exit_code: 3, stderr: "tolplan: Python didn't answer\n" }
   })
 }
