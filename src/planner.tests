@@ -1,4 +1,5 @@
 import random
+import sim
 import ./bell_curve { BellCurve }
 import ./dimension { Price }
 import ./examples { made, processes, purchased }
@@ -94,6 +95,29 @@ test "nothing is reported if Python's yields contradict each other" {
   error = each(5e-13, -5e-13)
   with BellCurve = Skewed { error, sigma: 100_000.0, error_at_sigma: -error } {
     expect plan_for(goal, ample) fails YieldError.inconsistent
+  }
+}
+
+// A Python that's right until it's asked about these sigmas, and then crashes.
+type Crashing { sigmas: List<F64> }
+
+Crashing is BellCurve {
+  fn chances_between(self, low: F64, high: F64, sigmas: [F64]) -> BellCurve.chances_between {
+    if sigmas == @sigmas { panic("the library's process ended") }
+    Skewed { error: 0.0 }.chances_between(low, high, sigmas)
+  }
+}
+
+test "Python can crash at any question of a run, and the planner only fails" {
+  with BellCurve = Skewed { error: 0.0 } { _ = plan_for(trap(), ample) }
+  questions = BellCurve.chances_between.calls.map(call => copy call.args.sigmas)
+  expect questions.size > 40
+
+  sim.allow_panics(questions.size)
+  for sigmas in questions {
+    with BellCurve = Crashing { sigmas } {
+      expect plan_for(trap(), ample) fails YieldError.no_answer
+    }
   }
 }
 
