@@ -33,7 +33,7 @@ That prints:
 
 samples/valve.json shows a target that's out of reach. A file named `-` is standard input. The exit
 code is 0 for a plan, 1 if the target is out of reach, 2 for bad input, and 3 if Python or the output
-failed.
+failed. Without its `.foreign` folder, the program can't start, and exits with 2.
 
 ## Describing a stack
 ```json

@@ -1,5 +1,6 @@
 // The share of assemblies that fit, with and without assuming a bell curve. Nothing is proved about
 // Python, so this is the only module that calls it, and each of its answers is checked here.
+import tasks
 import ./bell_curve { BellCurve }
 import ./lengths { Variance }
 import ./reference { clearly_meets, clearly_misses, spread_never_helps, surplus }
@@ -104,6 +105,19 @@ fn checked(chance: F64, margins: Margins, variance: Variance) -> Yields {
   Yields { normal, floor, chance }
 }
 
+// If Python raises an exception or its process is lost, the call panics. Isolating it keeps that
+// from ending the program.
+fn ask_python(low: F64, high: F64, sigmas: [F64]) -> List<F64> {
+  answer = tasks.isolated(
+    () => BellCurve.chances_between(low, high, sigmas)
+  ) catch tasks.StopReport(_) {
+    fail YieldError.no_answer
+  }
+
+  :ok(chances) = answer else fail YieldError.no_answer
+  chances
+}
+
 // The yields for each of several variances of the gap, in one call to Python.
 pub fn at_each(margins: Margins, variances: [Variance]) -> List<Yields> {
   claim if succeeds {
@@ -112,8 +126,7 @@ pub fn at_each(margins: Margins, variances: [Variance]) -> List<Yields> {
   }
 
   (low, high) = (-stack.in_units(margins.lower), stack.in_units(margins.upper))
-  :ok(chances) = BellCurve.chances_between(low, high, variances.map(lengths.sigma_of))
-    else fail YieldError.no_answer
+  chances = ask_python(low, high, variances.map(lengths.sigma_of))
   if chances.size != variances.size { fail YieldError.not_a_probability }
 
   var all = List<Yields>()
