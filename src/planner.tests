@@ -48,6 +48,23 @@ test "no plan can mend a gap that's outside the clearance on average, or on its 
   expect outcome.verdict == :out_of_reach(0)
 }
 
+// With a sigma of 0.018521 for the made dimension, the yield is 99.9999000000000004%, as worked out
+// to 70 digits. That meets the target, but in floats it falls just short.
+fn knife_edge(menu: [(Price, Extent)]) -> Stack {
+  sigmas: List<Extent> = [0.000121, 0.000015, 0.000002, 0.000001]
+  dimensions = [made(menu)] + sigmas.map(sigma => purchased(0, sigma))
+  stack_of(dimensions, Clearance { min: -0.0906, max: 0.0906 }, 99.9999)
+}
+
+test "a plan isn't called cheapest if a cheaper one only just meets the target" {
+  outcome = plan_for(knife_edge([(1, 0.018521), (9, 0.001)]), ample)
+  expect outcome.plan.cost == 9 and outcome.verdict is not :cheapest(_)
+}
+
+test "a target that's only just met isn't called out of reach" {
+  expect plan_for(knife_edge([(1, 0.018521)]), ample).verdict is not :out_of_reach(_)
+}
+
 test "a wrong yield from Python can't put a target out of reach" {
   BellCurve.chances_between.answer_next(:ok([0.5]))  // About perfect parts, so there's no budget.
   on_the_edge = stack_of([made([(1, 0)])], Clearance { min: 0, max: 1 })
