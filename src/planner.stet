@@ -3,7 +3,7 @@ import ./dimension { Callout, Dimension, Money, is_permitted }
 import ./exhaustive { is_least_cost }
 import ./lengths { Variance }
 import ./plan { Plan, is_choice_for, total_variance }
-import ./reference { clearly_meets, clearly_misses, spread_never_helps }
+import ./reference { clearly_misses, may_meet, spread_never_helps }
 import ./search
 import ./stack { Stack }
 import ./yields { YieldError, Yields }
@@ -61,7 +61,7 @@ pub fn plan_for(stack: Stack, proof_limit: Size) -> Outcome {
   claim if succeeds and spread_never_helps(stack.margins()) {
     every rival: Plan {
       if is_choice_for(stack.dimensions, rival.callouts)
-          and clearly_meets(stack.margins(), rival.variance, stack.target) {
+          and may_meet(stack.margins(), rival.variance, stack.target) {
         match result.verdict {
           :cheapest(_) => result.plan.cost <= rival.cost
           :not_proved_cheapest(_) => true

@@ -44,6 +44,11 @@ pub spec fn clearly_misses(margins: Margins, variance: Variance, target: Target)
   surplus(margins, variance, target) <= -10
 }
 
+// The true yield could be on or above the target, given the reference's own rounding.
+pub spec fn may_meet(margins: Margins, variance: Variance, target: Target) -> Bool {
+  surplus(margins, variance, target) >= -2
+}
+
 // More spread never raises a yield that ends up above one half, apart from rounding. That's true of
 // every bell curve, but the prover can't follow erf. So it's a condition of the claims that need
 // it, and reference.tests tries it.
