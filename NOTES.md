@@ -24,6 +24,8 @@
 ## Other rules that a user would notice
 - Yields are rounded down to five places, and misfits per million are rounded up. A gap that's exactly
   on a limit fits.
+- A plan meets the target if its printed yield does. That comes from a float, so the true yield can be
+  short by about 1 assembly in 10^16.
 - A bell-curve yield prints as 100% once its misfits are too few for a float, at about 1 in 10^16.
 - A target of 50% or less is refused, which also catches 0.9973 written for 99.73.
 - An unknown field, a repeated name or a number with too many places is refused, and never ignored or

@@ -32,8 +32,8 @@ That prints:
     Without it, the target isn't assured.
 
 samples/valve.json shows a target that's out of reach. A file named `-` is standard input. The exit
-code is 0 for a plan, 1 if the target is out of reach, 2 for bad input, and 3 if Python or the output
-failed. Without its `.foreign` folder, the program can't start, and exits with 2.
+code is 0 for a plan, 1 if the target is out of reach or too close to call, 2 for bad input, and 3 if
+Python or the output failed. Without its `.foreign` folder, the program can't start, and exits with 2.
 
 ## Describing a stack
 ```json
@@ -78,6 +78,10 @@ That search stops after `--proof-limit` partial plans, ten million by default, w
 The report then says that a cheaper plan may exist. With five processes for each dimension, a stack
 of 500 is settled in about a second, and one of 3,500 gets an unproved plan in about a minute.
 
+Floats can't always settle a yield that's within a billionth of a percentage point of the target. If
+they leave a cheaper plan in doubt, the report says so, and calls no plan cheapest. If they leave the
+tightest plan in doubt, the target is *too close to call*, and isn't said to be out of reach.
+
 ## What's proved, checked and tested
 **Proved,** for any run that prints a report, and whatever Python answers:
 - The stack that's planned is the one in the file: each name, nominal, effect, sigma, `tightest`,
@@ -97,14 +101,14 @@ of 500 is settled in about a second, and one of 3,500 gets an unproved plan in a
   Each row has its own dimension's name, nominal, tolerance, process and cost, and the total cost and
   both yields are the plan's.
 - That report is all that goes to standard output. Once it's written, the exit code is 1 if the target
-  is out of reach, and 0 if it isn't.
+  is out of reach or too close to call, and otherwise 0.
 
 **Where those proofs stop:**
 - "Cheapest" and "out of reach" rest on the checks below, and on two things that are only tested. One
-  is that the planner's own formula for the bell curve is right. The other is that, by that formula,
-  more spread never raises a yield to above 50%, or further above it.
-- They leave out a combination whose yield is within a billionth of a percentage point of the target.
-  Floats could put that on either side.
+  is that the planner's own formula for the bell curve is right, to two ten-billionths of a point. The
+  other is that, by that formula, more spread never raises a yield to above 50%, or further above it.
+- A plan that's said to meet the target may fall short of it by less than a billionth of a point.
+- It's only tested that a yield has to be that near to be too close to call.
 - The report's proofs end at the cells of its tables. Lining them up, and dropping trailing zeros from
   a length, are left to Stet's library.
 - Nothing proves that a good file is accepted, that a run ends with a report, or that the exhaustive

@@ -17,7 +17,7 @@ data Options {
 Options is cli.Cli { file as "STACK", proof_limit as "--proof-limit N" }
 
 const target_met: u8 = 0
-const out_of_reach: u8 = 1
+const no_plan: u8 = 1
 const bad_input: u8 = 2
 const no_report: u8 = 3
 
@@ -49,7 +49,7 @@ fn main() -> u8 {
   // Once there's a report, the exit code says whether the target is met.
   claim if io.write_stdout returned _ {
     every planner.plan_for(_, _) returned outcome {
-      result == if outcome.verdict is :out_of_reach(_) { 1 } else { 0 }
+      result == if outcome.verdict is :out_of_reach(_) | :too_close_to_call(_) { 1 } else { 0 }
     }
   }
 
@@ -70,5 +70,5 @@ fn main() -> u8 {
     return complain(no_report, "the report is incomplete: {e}")
   }
 
-  if outcome.verdict is :out_of_reach(_) { out_of_reach } else { target_met }
+  if outcome.verdict is :out_of_reach(_) | :too_close_to_call(_) { no_plan } else { target_met }
 }

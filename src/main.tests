@@ -28,6 +28,19 @@ test "a target that's out of reach exits with 1" with scenarios {
   })
 }
 
+test "a yield that's too close to call is said to be" with scenarios {
+  // Turning gives 94.99999999994%.
+  file = `{"name": "Span", "clearance": {"min": -195996.398453, "max": 195996.398454}, "target_yield": 95, "processes": [{"name": "turn", "sigma": 100000}, {"name": "grind", "sigma": 1}], "dimensions": [{"name": "beam", "nominal": 0, "effect": "opens", "costs": {"turn": 1, "grind": 9}}]}`
+  with_tool(() => {
+    ground = run_command("-", input: file)
+    expect ground.exit_code == 0 and ground.stdout.contains("may exist.\nOne that costs less is")
+
+    turned = run_command("-", input: file.replace(`, "grind": 9`, ""))
+    expect turned.exit_code == 1 and turned.stdout.contains("THE TARGET IS TOO CLOSE TO CALL")
+    expect turned.stdout.contains("Most responsible for the spread: beam,")
+  })
+}
+
 test "bad input exits with 2" with scenarios {
   with_tool(() => {
     expect run_command("x")

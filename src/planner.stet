@@ -6,15 +6,17 @@ import ./plan { Plan, is_choice_for, total_variance }
 import ./reference { clearly_misses, may_meet, spread_never_helps }
 import ./search
 import ./stack { Stack }
-import ./yields { YieldError, Yields }
+import ./yields { Budget, YieldError, Yields }
 
-// `budget` is the most variance that meets the target, or none if no variance does.
-pub data Outcome { plan: Plan, yields: Yields, budget: Variance?, verdict: Verdict }
+// `budget` is none if no variance meets the target.
+pub data Outcome { plan: Plan, yields: Yields, budget: Budget?, verdict: Verdict }
 
 pub type Verdict =
   | cheapest(Progress)
   | not_proved_cheapest(Progress)
+  | close_rival  // Floats can't settle whether a cheaper plan meets the target.
   | out_of_reach(culprit: Size)  // The plan is the tightest, and this dimension varies most in it.
+  | too_close_to_call(culprit: Size)  // The same, but it may only miss by rounding.
 
 // What the plan cost after each stage of the quick search.
 pub data Progress { tightened: Money, swapped: Money }
@@ -46,7 +48,8 @@ pub fn plan_for(stack: Stack, proof_limit: Size) -> Outcome {
 
   claim if succeeds {
     result.yields.are_for(stack.margins(), result.plan.variance)
-      and (result.yields.normal < stack.target) == (result.verdict is :out_of_reach(_))
+      and (result.yields.normal < stack.target)
+        == (result.verdict is :out_of_reach(_) | :too_close_to_call(_))
   }
 
   claim if succeeds {
@@ -54,7 +57,7 @@ pub fn plan_for(stack: Stack, proof_limit: Size) -> Outcome {
   }
 
   // These two go by the target itself, so they hold only if the budget is right.
-  claim if succeeds and result.verdict is not :out_of_reach(_) {
+  claim if succeeds and result.verdict is :cheapest(_) | :not_proved_cheapest(_) | :close_rival {
     not clearly_misses(stack.margins(), result.plan.variance, stack.target)
   }
 
@@ -64,7 +67,7 @@ pub fn plan_for(stack: Stack, proof_limit: Size) -> Outcome {
           and may_meet(stack.margins(), rival.variance, stack.target) {
         match result.verdict {
           :cheapest(_) => result.plan.cost <= rival.cost
-          :not_proved_cheapest(_) => true
+          :not_proved_cheapest(_) | :close_rival | :too_close_to_call(_) => true
           :out_of_reach(_) => false
         }
       }
@@ -77,7 +80,7 @@ pub fn plan_for(stack: Stack, proof_limit: Size) -> Outcome {
 
   // The search went by the budget alone, so ask about the plan itself before promising anything.
   figures = yields.at(margins, plan.variance)
-  if (figures.normal < stack.target) != (verdict is :out_of_reach(_)) {
+  if (figures.normal < stack.target) != (verdict is :out_of_reach(_) | :too_close_to_call(_)) {
     fail YieldError.inconsistent
   }
 
@@ -86,20 +89,28 @@ pub fn plan_for(stack: Stack, proof_limit: Size) -> Outcome {
 
 spec fn is_justified(
   dimensions: [Dimension],
-  budget: Variance?,
+  budget: Budget?,
   plan: Plan,
   verdict: Verdict,
 ) -> Bool {
   match verdict {
-    :cheapest(_) =>
-      budget is some(most) and plan.variance <= most and is_least_cost(dimensions, most, plan.cost)
-    :not_proved_cheapest(_) => budget is some(most) and plan.variance <= most
+    :cheapest(_) => budget is some(most)
+      and plan.variance <= most.meets
+      and is_least_cost(dimensions, most.may_meet, plan.cost)
+    :not_proved_cheapest(_) => budget is some(most) and plan.variance <= most.meets
+    :close_rival => budget is some(most)
+      and plan.variance <= most.meets
+      and is_least_cost(dimensions, most.meets, plan.cost)
+    :too_close_to_call(culprit) => budget is some(most)
+      and plan.variance <= most.may_meet
+      and is_out_of_reach(dimensions, most.meets)
+      and is_most_responsible(dimensions, culprit)
     :out_of_reach(culprit) =>
-      is_out_of_reach(dimensions, budget) and is_most_responsible(dimensions, culprit)
+      is_out_of_reach(dimensions, budget?.may_meet) and is_most_responsible(dimensions, culprit)
   }
 }
 
-fn decide(stack: Stack, budget: Variance?, proof_limit: Size) -> (Plan, Verdict) {
+fn decide(stack: Stack, budget: Budget?, proof_limit: Size) -> (Plan, Verdict) {
   claim if succeeds {
     is_choice_for(stack.dimensions, result.0.callouts)
       and is_justified(stack.dimensions, budget, result.0, result.1)
@@ -107,17 +118,24 @@ fn decide(stack: Stack, budget: Variance?, proof_limit: Size) -> (Plan, Verdict)
 
   dimensions = stack.dimensions
   tightest = Plan.tightest(dimensions)
-  if budget is some(most) and tightest.variance <= most {
-    tightened = search.tighten(dimensions, stack.margins(), most)
-    swapped = search.swap_for_cheaper(dimensions, tightened, most)
+  if budget is some(most) and tightest.variance <= most.meets {
+    tightened = search.tighten(dimensions, stack.margins(), most.meets)
+    swapped = search.swap_for_cheaper(dimensions, tightened, most.meets)
     progress = Progress { tightened: tightened.cost, swapped: swapped.cost }
-    return match exhaustive.cheapest(dimensions, most, swapped, proof_limit) {
-      some(cheapest) => (cheapest, :cheapest(progress))
-      none => (swapped, :not_proved_cheapest(progress))
-    }
+    cheapest = exhaustive.cheapest(dimensions, most.may_meet, swapped, proof_limit)
+      else return (swapped, :not_proved_cheapest(progress))
+    if cheapest.variance <= most.meets { return (cheapest, :cheapest(progress)) }
+
+    runner_up = exhaustive.cheapest(dimensions, most.meets, swapped, proof_limit)
+      else panic("a smaller budget leaves no more plans to weigh")
+    return (runner_up, :close_rival)
   }
 
   culprit = tightest.callouts.find_max_by(callout => callout.sigma.units)
     else panic("a stack has a dimension")
+  if budget is some(most) and tightest.variance <= most.may_meet {
+    return (tightest, :too_close_to_call(culprit))
+  }
+
   (tightest, :out_of_reach(culprit))
 }

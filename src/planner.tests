@@ -58,11 +58,22 @@ fn knife_edge(menu: [(Price, Extent)]) -> Stack {
 
 test "a plan isn't called cheapest if a cheaper one only just meets the target" {
   outcome = plan_for(knife_edge([(1, 0.018521), (9, 0.001)]), ample)
-  expect outcome.plan.cost == 9 and outcome.verdict is not :cheapest(_)
+  expect outcome.plan.cost == 9 and outcome.verdict == :close_rival
+}
+
+test "a rival that's too close to call doesn't matter unless it's cheaper" {
+  outcome = plan_for(knife_edge([(each(9, 10), 0.018521), (9, 0.001)]), ample)
+  expect processes(outcome.plan) == "1 - - - -" and outcome.verdict is :cheapest(_)
+}
+
+test "a limit that's enough to find a close rival is enough to find the plan" {
+  limit = each(0..10)
+  verdict = plan_for(knife_edge([(1, 0.018521), (9, 0.001)]), limit).verdict
+  expect if limit < 6 { verdict is :not_proved_cheapest(_) } else { verdict is :close_rival }
 }
 
 test "a target that's only just met isn't called out of reach" {
-  expect plan_for(knife_edge([(1, 0.018521)]), ample).verdict is not :out_of_reach(_)
+  expect plan_for(knife_edge([(1, 0.018521)]), ample).verdict == :too_close_to_call(0)
 }
 
 test "a wrong yield from Python can't put a target out of reach" {

@@ -34,12 +34,7 @@ pub spec fn surplus(margins: Margins, variance: Variance, target: Target) -> Int
   bell_curve_yield(margins, variance).units - 100_000 * target.units
 }
 
-// Floats can't settle a yield that's within a billionth of a percentage point of its target, so
-// claims leave that much room on each side.
-pub spec fn clearly_meets(margins: Margins, variance: Variance, target: Target) -> Bool {
-  surplus(margins, variance, target) >= 10
-}
-
+// The yield is short of the target by a billionth of a percentage point or more.
 pub spec fn clearly_misses(margins: Margins, variance: Variance, target: Target) -> Bool {
   surplus(margins, variance, target) <= -10
 }
@@ -47,6 +42,22 @@ pub spec fn clearly_misses(margins: Margins, variance: Variance, target: Target)
 // The true yield could be on or above the target, given the reference's own rounding.
 pub spec fn may_meet(margins: Margins, variance: Variance, target: Target) -> Bool {
   surplus(margins, variance, target) >= -2
+}
+
+// Floats can't settle a yield that's very near its target. Given the last variance that meets the
+// target by Python's yields, this finds one beyond which no rounding could be hiding another.
+pub fn end_of_doubt(margins: Margins, target: Target, meets: Variance) -> Variance {
+  claim result >= meets
+  claim if spread_never_helps(margins) {
+    every variance: Variance {
+      if may_meet(margins, variance, target) { variance <= result }
+    }
+  }
+
+  goal = FinePercent.from_decimal(target, :down) else panic("a target is below 100")
+  var step: Variance = 1
+  while bell_curve_yield(margins, meets + step) >= goal - rounding * 2 { step *= 2 }
+  meets + step - 1
 }
 
 // More spread never raises a yield that ends up above one half, apart from rounding. That's true of

@@ -43,13 +43,15 @@ fn verdict(stack: Stack, outcome: Outcome) -> Text {
   claim match outcome.verdict {
     :cheapest(_) =>
       result.starts_with("This plan meets the target, and is proved to be the cheapest")
-    :not_proved_cheapest(_) => result.starts_with(
+    :not_proved_cheapest(_) | :close_rival => result.starts_with(
       "This plan meets the target, but a cheaper one may exist."
     ) and not result.contains("cheapest")
     :out_of_reach(_) => result.starts_with("THE TARGET IS OUT OF REACH")
+    :too_close_to_call(_) => result.starts_with("THE TARGET IS TOO CLOSE TO CALL")
   }
 
-  claim if outcome.verdict is :out_of_reach(culprit) and outcome.plan.variance > 0 {
+  claim if outcome.verdict is :out_of_reach(culprit) | :too_close_to_call(culprit)
+      and outcome.plan.variance > 0 {
     result.contains("Most responsible for the spread: {stack.dimensions[culprit].name},")
   }
 
@@ -59,7 +61,18 @@ fn verdict(stack: Stack, outcome: Outcome) -> Text {
       {costs_so_far(progress)}, and an exhaustive search {outcome.plan.cost}.
       """
     :not_proved_cheapest(progress) => unproved(progress)
-    :out_of_reach(culprit) => shortfall(stack, outcome, culprit)
+    :close_rival => """
+      This plan meets the target, but a cheaper one may exist.
+      One that costs less is within a billionth of a point of the target, which is too close to call.
+      """
+    :out_of_reach(culprit) => """
+      THE TARGET IS OUT OF REACH with these processes and parts.
+      {shortfall(stack, outcome, culprit)}
+      """
+    :too_close_to_call(culprit) => """
+      THE TARGET IS TOO CLOSE TO CALL. The best yield is within a billionth of a point of it.
+      {shortfall(stack, outcome, culprit)}
+      """
   }
 }
 
@@ -81,7 +94,7 @@ fn costs_so_far(progress: Progress) -> Text {
 }
 
 fn shortfall(stack: Stack, outcome: Outcome, culprit: Size) -> Text {
-  var lines: List<Text> = ["THE TARGET IS OUT OF REACH with these processes and parts."]
+  var lines = List<Text>()
   margins = stack.margins()
   if margins.nearest() <= 0 {
     lines.push("The average gap isn't inside the clearance, and no tolerance can mend that.")

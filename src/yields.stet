@@ -3,7 +3,7 @@
 import tasks
 import ./bell_curve { BellCurve }
 import ./lengths { Variance }
-import ./reference { clearly_meets, clearly_misses, spread_never_helps, surplus }
+import ./reference { clearly_misses, may_meet, spread_never_helps, surplus }
 import ./stack { Margins, Percent, Target }
 
 const whole = 10_000_000  // 100% in a Percent's units.
@@ -140,18 +140,23 @@ pub fn at(margins: Margins, variance: Variance) -> Yields {
   at_each(margins, [variance])[0]
 }
 
-// The largest variance whose bell-curve yield meets the target, or none if even perfect parts would
-// miss it. Yield falls as variance grows, so a plan meets the target just when it's within this.
-pub fn variance_budget(margins: Margins, target: Target) -> Variance? {
-  // The budget isn't too small: it leaves out no variance that meets the target.
+// Yield falls as variance grows. So a plan meets the target if its variance is within `meets`, and
+// misses it if that's beyond `may_meet`. Any that's between them is too close to call.
+pub data Budget { meets: Variance, may_meet: Variance } where meets <= may_meet
+
+// Returns none if even perfect parts would miss the target.
+pub fn variance_budget(margins: Margins, target: Target) -> Budget? {
+  // The budget isn't too small: it leaves out no variance that may meet the target.
   claim if succeeds and spread_never_helps(margins) {
     every variance: Variance {
-      if clearly_meets(margins, variance, target) { result is some(most) and variance <= most }
+      if may_meet(margins, variance, target) {
+        result is some(budget) and variance <= budget.may_meet
+      }
     }
   }
 
   // Nor is it too large.
-  claim if succeeds and result is some(most) { not clearly_misses(margins, most, target) }
+  claim if succeeds and result is some(budget) { not clearly_misses(margins, budget.meets, target) }
 
   if at(margins, 0).normal < target { return none }
 
@@ -167,5 +172,5 @@ pub fn variance_budget(margins: Margins, target: Target) -> Variance? {
     if at(margins, middle).normal >= target { meets = middle } else { misses = middle }
   }
 
-  meets
+  Budget { meets, may_meet: reference.end_of_doubt(margins, target, meets) }
 }

@@ -29,12 +29,12 @@ test "a gap that's outside the clearance on average has no floor and no budget" 
 test "parts that don't vary always fit, or never do" {
   expect figures(margins(0.1, 0.1), 0) == (100, 100)
   expect figures(margins(-0.1, 0.3), 0) == (0, 0)
-  expect variance_budget(margins(0, 0.3), 51) == 0
+  expect variance_budget(margins(0, 0.3), 51) == Budget { meets: 0, may_meet: 0 }
 }
 
 test "the budget for 95% is 1.96 sigmas each way" {
   budget = variance_budget(margins(1.959964, 1.959964), 95) else panic("the gap is centered")
-  expect lengths.sigma_of(budget).to_fixed(6) == "1.000000"
+  expect lengths.sigma_of(budget.meets).to_fixed(6) == "1.000000"
 }
 
 test "the budget is the last variance that meets the target" (
@@ -44,7 +44,10 @@ test "the budget is the last variance that meets the target" (
 ) {
   limits = margins(lower, upper)
   budget = variance_budget(limits, target) else panic("the gap is within the clearance")
-  expect at(limits, budget).normal >= target and at(limits, budget + 1).normal < target
+  expect at(limits, budget.meets).normal >= target and at(limits, budget.meets + 1).normal < target
+
+  // Nothing is too close to call unless it's within a billionth of a point, as the report says.
+  expect reference.bell_curve_yield(limits, budget.may_meet).units >= 100_000 * target.units - 10
 }
 
 // This is the distribution that Chebyshev's inequality is tight for. One gap in k² is k sigmas out.
