@@ -129,3 +129,4 @@ the misfits in a million and the advice on centering.
 Small stacks are compared with trying every combination: 1,500 inside the program, and 400 through its
 printed reports. Those include purchased parts with no sigma, no cost or a zero side, sigmas of 0, gaps
 that average on a limit, and searches that stop at `--proof-limit`.
+The verdicts on 60 stacks that only just meet or miss their target are checked by 70-digit arithmetic.
