@@ -72,6 +72,10 @@ test "names have to be clear" {
     == `"dimensions[1].name": must be one line of text that isn't blank`
 }
 
+test "a stray space doesn't make a second process of the same name" {
+  expect problem("grind", "turn ") == `the process "turn " is listed twice`
+}
+
 test "a misspelled limit isn't ignored" {
   expect problem("tightest", "tighest")
     == `"processes[1]": line 5: tighest isn't allowed here. Did you mean tightest?`
