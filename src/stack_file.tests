@@ -76,6 +76,27 @@ test "a stray space doesn't make a second process of the same name" {
   expect problem("grind", "turn ") == `the process "turn " is listed twice`
 }
 
+// What's wrong with the sample once both its processes, or both its dimensions, have these names.
+fn problem_with_names(first: Str, second: Str) -> Text {
+  (one, other) = each(("turn", "grind"), ("shaft", "bearing"))
+  _ = read(sample.replace(one, first).replace(other, second)) catch e { return e.message }
+  "nothing"
+}
+
+test "names are the same if they differ only in what can't be seen" {
+  before = each("", " ", `\ufeff`)
+  letter = each("é", `e\u0301`)
+  space = each(" ", `\u00a0`, `\u00ad `)
+  after = each("", " ", `\u00a0`, ` \u200b`)
+  expect problem_with_names("café 2  ", "{before}caf{letter}{space}2{after}")
+    .ends_with("is listed twice")
+}
+
+// On a drawing, D and d are often a part's two diameters.
+test "names that look different are different" {
+  expect problem_with_names("d 2", each("D 2", "d2", "d ²", "ď 2")) == "nothing"
+}
+
 test "a misspelled limit isn't ignored" {
   expect problem("tightest", "tighest")
     == `"processes[1]": line 5: tighest isn't allowed here. Did you mean tightest?`
