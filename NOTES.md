@@ -29,7 +29,8 @@
 - A bell-curve yield prints as 100% once its misfits are too few for a float, at about 1 in 10^16.
 - A target of 50% or less is refused, which also catches 0.9973 written for 99.73.
 - An unknown field, a repeated name or a number with too many places is refused, and never ignored or
-  rounded.
+  rounded. Names count as the same if they differ only in spaces at their ends, the kind of space,
+  invisible characters or how an accent was typed. Case matters, so D and d are different.
 - If dimensions tie for the largest spread, the first one listed is named. If no part varies at all,
   none is.
 - When the target is out of reach, the table shows every dimension at its tightest, and the report

@@ -1,5 +1,6 @@
 // Reads a stack from the JSON file that a planner writes. README.md describes the format.
 import json { Json }
+import unicode
 import ./dimension { Dimension, Effect, Offer, Offers, Price, Process, Purchase, Source }
 import ./lengths { Extent }
 import ./stack { Clearance, Dimensions, Stack, Target }
@@ -9,6 +10,18 @@ type Name = Text where is_name(it), "must be one line of text that isn't blank"
 
 fn is_name(text: Str) -> Bool {
   not text.is_blank() and not text.chars.any(c => c is '\n' | '\t' or c.is_unsafe_to_print())
+}
+
+// A name as a reader of the report sees it. Unlike `unicode.name_key`, this keeps D and d apart.
+fn as_seen(name: Str) -> Text {
+  var seen = ""
+  for c in name.chars {
+    if not unicode.is_default_ignorable(c) {
+      seen.push_char(if c.is_space() { ' ' } else { c })
+    }
+  }
+
+  unicode.nfc(seen.trim())
 }
 
 data StackFile is Json {
@@ -111,9 +124,9 @@ fn stack_of(file: StackFile) -> Stack {
 fn read_processes(entries: [ProcessEntry]) -> Shop {
   claim if succeeds { is_shop_of(result, entries) }
 
-  var shop = Map<Text, Process>()
+  var names = Set<Text>(), shop = Map<Text, Process>()
   for entry in entries {
-    if shop.has(entry.name) { fail invalid("process", entry.name, "is listed twice") }
+    if not names.add(as_seen(entry.name)) { fail invalid("process", entry.name, "is listed twice") }
     shop[entry.name] = Process { name: entry.name, sigma: entry.sigma, tightest: entry.tightest }
   }
 
@@ -125,8 +138,10 @@ fn read_dimensions(entries: [DimensionEntry], shop: Shop) -> List<Dimension> {
 
   var names = Set<Text>(), dimensions = List<Dimension>()
   for entry in entries {
-    if names.has(entry.name) { fail invalid("dimension", entry.name, "is listed twice") }
-    names.add(entry.name)
+    if not names.add(as_seen(entry.name)) {
+      fail invalid("dimension", entry.name, "is listed twice")
+    }
+
     dimensions.push(Dimension(entry.name, entry.nominal, entry.effect, read_source(entry, shop)))
   }
 
