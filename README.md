@@ -65,7 +65,8 @@ Python or the output failed. Without its `.foreign` folder, the program can't st
 - Lengths have up to six decimal places and reach 1,000,000. Costs have two and reach 1,000,000,000.
 
 Both yields assume that the parts are independent, that the sigmas are right, and that each process
-is centered on its nominal.
+is centered on its nominal. The floor goes by the nearer limit, so it's cautious for a gap that's off
+center.
 
 ## How it searches
 Python's `statistics.NormalDist`, in a sandbox with no network and none of your files, gives the normal
@@ -100,6 +101,8 @@ tightest plan in doubt, the target is *too close to call*, and isn't said to be 
 - The report's verdict is the planner's, and that of an unproved plan never has the word "cheapest".
   Each row has its own dimension's name, nominal, tolerance, process and cost, and the total cost and
   both yields are the plan's.
+- The points that depend on a bell curve are the one yield less the other, and there's a warning
+  whenever only the bell curve meets the target. A table that misses it is said not to be a plan.
 - That report is all that goes to standard output. Once it's written, the exit code is 1 if the target
   is out of reach or too close to call, and otherwise 0.
 
@@ -122,9 +125,10 @@ tightest plan in doubt, the target is *too close to call*, and isn't said to be 
 - The final plan's own yield meets the target, or misses it if it's called out of reach.
 - The plan that the exhaustive search traces back has the cost that it found, and is within the budget.
 
-**Only tested:** all that's left above, the fields' names and defaults, the refusal of bad input, the
-order of tightening and swaps, and the rest of the report, such as its heading, the shares of variance,
-the misfits in a million and the advice on centering.
+**Only tested:** all that's left above, that the file that's opened is the one that you name, the
+fields' names and defaults, the refusal of bad input, the exit code when Python crashes, the order of
+tightening and swaps, and the rest of the report, such as its heading, the shares of variance, the
+misfits in a million and the advice on centering.
 
 Small stacks are compared with trying every combination: 1,500 inside the program, and 400 through its
 printed reports. Those include purchased parts with no sigma, no cost or a zero side, sigmas of 0, gaps

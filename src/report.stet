@@ -55,6 +55,11 @@ fn verdict(stack: Stack, outcome: Outcome) -> Text {
     result.contains("Most responsible for the spread: {stack.dimensions[culprit].name},")
   }
 
+  // A table that misses the target is never left to pass for a plan.
+  claim if outcome.verdict is :out_of_reach(_) | :too_close_to_call(_) {
+    result.ends_with("It isn't a plan to work to.")
+  }
+
   match outcome.verdict {
     :cheapest(progress) => """
       This plan meets the target, and is proved to be the cheapest that does.
@@ -94,6 +99,8 @@ fn costs_so_far(progress: Progress) -> Text {
 }
 
 fn shortfall(stack: Stack, outcome: Outcome, culprit: Size) -> Text {
+  claim result.ends_with("It isn't a plan to work to.")
+
   var lines = List<Text>()
   margins = stack.margins()
   if margins.nearest() <= 0 {
@@ -208,6 +215,12 @@ fn total_rows(outcome: Outcome) -> List<List<Text>> {
 fn bell_curve_note(stack: Stack, yields: Yields) -> Text {
   claim result.ends_with("is met even without it, if the parts are independent.")
     == (yields.floor >= stack.target)
+
+  // The reader is told how much rests on the bell curve, and warned if the target does.
+  claim result.starts_with("{yields.normal - yields.floor} points of the yield depend on")
+  claim if yields.floor < stack.target <= yields.normal {
+    result.ends_with("the target isn't assured.")
+  }
 
   reliance = "{yields.normal - yields.floor} points of the yield depend on assuming a bell curve."
   if yields.normal < stack.target { return reliance }
