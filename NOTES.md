@@ -6,8 +6,15 @@
   shop gives for it. A shop that wants more room than that says so with `tightest`.
 - **Which yield has to meet the target?** Here it's the bell-curve yield. Chebyshev's floor is shown
   beside it, with a warning when it's below the target, but doesn't steer the plan.
-- **Which dimension is "most responsible" when the nominal sizes themselves miss the clearance?** No
-  single one is. The report says how far off they are, and names the largest source of spread.
+- **Which dimension is "most responsible" when the average gap misses the clearance?** The report says
+  how far off it is, and names the largest source of spread, even if another part's one-sided tolerance
+  moved the average. If no part varies, it names none, though the spec asks for a name. It could name a
+  dimension to resize instead, if the file said which may be.
+- **Should a sigma that can't be true be refused?** Each is believed. So a process with a sigma of 0 and
+  no `tightest` is called out at ±0, and a part that's sold at ±0.001 may have a sigma of 0.5.
+- **Should the floor use a sharper bound when the gap is off center?** It's plain Chebyshev, as the spec
+  says. With one limit two sigmas away and the other far off, that's 75%, where the one-sided form gives
+  80%. So more of the yield is put down to the bell curve than need be.
 
 ## Rules that must always hold
 1. I'm never told to hold a tolerance that my machines can't hold.
@@ -15,11 +22,11 @@
 3. A plan that I'm given meets my target yield, and costs what the report says.
 4. If a plan is called cheapest, no other choice of processes meets the target for less.
 5. I'm told that the target is out of reach only when no choice of processes reaches it, and then
-   I'm told which dimension is most responsible.
+   I'm told which dimension is most responsible, if any part varies.
 6. The floor is never more than Chebyshev's inequality gives, and I'm never shown a bell-curve yield
    that's below it.
 7. The plan is for the stack in my file, and the report shows that plan.
-8. A wrong yield from Python, too high or too low, gets me an error and never a report.
+8. A crash in Python, or a yield from it that's too high or too low, gets me an error and never a report.
 
 ## Other rules that a user would notice
 - Yields are rounded down to five places, and misfits per million are rounded up. A gap that's exactly

@@ -50,8 +50,7 @@ test "the budget is the last variance that meets the target" (
   expect reference.bell_curve_yield(limits, budget.may_meet).units >= 100_000 * target.units - 10
 }
 
-// This is the distribution that Chebyshev's inequality is tight for. One gap in k² is k sigmas out.
-test "the floor is as high as it can be" {
+test "the floor allows one misfit in k² if the nearer limit is k sigmas away" {
   k = each(2, 4, 5, 10, 100)
   expect figures(margins(lengths.Length(k), 1000), 1).1.units == whole - whole / (k * k)
 }
