@@ -166,6 +166,7 @@ pub fn variance_budget(margins: Margins, target: Target) -> Budget? {
   if at(margins, misses).normal >= target { panic("the search for a budget starts from a miss") }
 
   while misses - meets > 1 {
+    // The target stays between the two, give or take rounding.
     invariant surplus(margins, meets, target) >= -2 and surplus(margins, misses, target) <= 2
 
     middle = meets + (misses - meets) / 2
