@@ -17,6 +17,11 @@ pub fn purchased(cost: Price, sigma: Extent) -> Dimension {
   Dimension("bought", 0, :closes, :purchased(Purchase { plus: 0.1, minus: 0.1, sigma, cost }))
 }
 
+// The only kind of dimension that doesn't vary.
+pub fn gauge_block(cost: Price) -> Dimension {
+  Dimension("block", 0, :closes, :purchased(Purchase { plus: 0, minus: 0, sigma: 0, cost }))
+}
+
 // The plan's processes, with a dash for each purchased part, as in "1 - 0".
 pub fn processes(plan: Plan) -> Text {
   plan.callouts.map(callout => callout.process else "-").join(" ")

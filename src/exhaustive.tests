@@ -1,4 +1,4 @@
-import ./examples { made, processes, purchased }
+import ./examples { gauge_block, made, processes, purchased }
 import ./lengths { variance_of }
 
 // The cheapest plan within a sigma of 0.05, when all that's known is the tightest one.
@@ -10,7 +10,7 @@ fn settled(dimensions: [Dimension], limit: Size) -> Text {
 }
 
 test "the cheapest plan may use the whole budget" {
-  dimensions = [made([(1, 0.04), (9, 0.01)]), made([(1, 0.04), (3, 0.03)]), purchased(5, 0)]
+  dimensions = [made([(1, 0.04), (9, 0.01)]), made([(1, 0.04), (3, 0.03)]), gauge_block(5)]
   expect settled(dimensions, 100) == "0 1 -"
 }
 

@@ -2,7 +2,7 @@ import random
 import sim
 import ./bell_curve { BellCurve }
 import ./dimension { Price }
-import ./examples { made, processes, purchased }
+import ./examples { gauge_block, made, processes, purchased }
 import ./lengths { Extent, Length }
 import ./stack { Clearance, Dimensions, Target }
 
@@ -17,8 +17,8 @@ fn stack_of(dimensions: [Dimension], clearance: Clearance, target: Target = 99.7
 // Grinding the two small dimensions is the best value, but grinding the large one is enough alone,
 // and no swap of one for one gets there.
 fn trap() -> Stack {
-  small = made([(0, 0.03), (2, 0)])
-  stack_of([small, small, small, made([(0, 0.05), (5.9, 0)])], Clearance {
+  small = made([(0, 0.03), (2, 0.000001)])
+  stack_of([small, small, small, made([(0, 0.05), (5.9, 0.000001)])], Clearance {
     min: -0.156,
     max: 0.156,
   })
@@ -78,7 +78,7 @@ test "a target that's only just met isn't called out of reach" {
 
 test "a wrong yield from Python can't put a target out of reach" {
   BellCurve.chances_between.answer_next(:ok([0.5]))  // About perfect parts, so there's no budget.
-  on_the_edge = stack_of([made([(1, 0)])], Clearance { min: 0, max: 1 })
+  on_the_edge = stack_of([gauge_block(1)], Clearance { min: 0, max: 1 })
   expect plan_for(on_the_edge, ample) fails YieldError.below_floor
 }
 

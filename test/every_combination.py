@@ -31,8 +31,9 @@ def random_stack(rng):
         dimension = {"name": f"d{i}", "nominal": rng.randint(0, 9999) / 100}
         dimension["effect"] = rng.choice(["opens", "closes"])
         if rng.random() < 0.3:
-            part = {key: rng.randint(1, 60) / 1000 for key in ["plus", "minus"]}
-            dimension["purchased"] = part | {"sigma": rng.randint(1, 20) / 1000, "cost": 1.25}
+            plus, minus = rng.randint(1, 60), rng.randint(1, 60)
+            sigma = rng.randint(1, min(20, (plus + minus) // 2))
+            dimension["purchased"] = {"plus": plus / 1000, "minus": minus / 1000, "sigma": sigma / 1000, "cost": 1.25}
         else:
             offered = rng.sample(processes, rng.randint(1, 4))
             dimension["costs"] = {p["name"]: (rng.randint(0, 300) + int(5 / p["sigma"])) / 100 for p in offered}
@@ -51,18 +52,23 @@ def random_stack(rng):
 
 
 def odd_stack(rng):
-    """A random stack with some figures left out or 0, and perhaps its average gap on a limit."""
+    """A random stack with some figures left out or at their least, and perhaps its average gap on a limit."""
     stack = random_stack(rng)
     all_perfect = rng.random() < 0.1
     for process in stack["processes"]:
-        if all_perfect or rng.random() < 0.2:
-            process["sigma"] = 0
+        if rng.random() < 0.2:
+            process["sigma"] = 0.000001
         if rng.random() < 0.3:
             del process["tightest"]
+    for dimension in stack["dimensions"]:
+        if all_perfect or rng.random() < 0.1:
+            dimension.pop("costs", None)
+            dimension["purchased"] = {"plus": 0, "minus": 0, "sigma": 0, "cost": 1.25}
     for part in purchased_parts(stack):
-        for key in ["plus", "minus", "sigma"]:
-            if all_perfect or rng.random() < 0.25:
+        for key in ["plus", "minus"]:
+            if rng.random() < 0.25:
                 part[key] = 0
+        part["sigma"] = min(part["sigma"], float((exact(part["plus"]) + exact(part["minus"])) / 2))
         for key in ["sigma", "cost"]:
             if rng.random() < 0.4:
                 del part[key]

@@ -48,7 +48,7 @@ def report(margins, target, variance, costs):
         "name": "edge",
         "clearance": {"min": -margins[0] / 1e6, "max": margins[1] / 1e6},
         "target_yield": float(target),
-        "processes": [{"name": "turn", "sigma": sigmas[0]}, {"name": "grind", "sigma": 0}],
+        "processes": [{"name": "turn", "sigma": sigmas[0]}, {"name": "grind", "sigma": 0.000001}],
         "dimensions": [{"name": f"d{i}", "nominal": 0, "effect": "opens", **s} for i, s in enumerate(sources)],
     }
     run = subprocess.run([os.environ["PROGRAM"], "-"], input=json.dumps(stack), capture_output=True, encoding="utf-8")

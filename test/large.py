@@ -38,8 +38,8 @@ def hard_stack(size):
     """Each saving is in proportion to its variance, so hardly any partial plan beats another."""
     rng = random.Random(size)
     steps = [rng.randint(10_000, 30_000) for _ in range(size)]
-    sigmas = {"exact": 0} | {f"p{i}": step / 1e6 for i, step in enumerate(steps)}
-    dimensions = [{"nominal": 10, "costs": {"exact": step**2 / 100, f"p{i}": 0}} for i, step in enumerate(steps)]
+    sigmas = {"fine": 0.000001} | {f"p{i}": step / 1e6 for i, step in enumerate(steps)}
+    dimensions = [{"nominal": 10, "costs": {"fine": (step**2 - 1) / 100, f"p{i}": 0}} for i, step in enumerate(steps)]
     return plan(sigmas, dimensions, round(0.045 * math.sqrt(size), 6))
 
 
@@ -48,5 +48,9 @@ assert "a cheaper one may exist" in hard_stack(60)
 
 huge = [{"nominal": 1_000_000, "costs": {"rough": 0, "fine": 1_000_000_000}}] * 100
 assert "100000000000.00" in plan({"rough": 1_000_000, "fine": 0.000001}, huge, 1_000_000)
-assert "100000000000.00" in plan({"rough": 1_000_000, "fine": 0}, huge, 0.000001)
+assert "100000000000.00" in plan({"rough": 1_000_000, "fine": 0.000001}, huge, 0.00003)
 assert "OUT OF REACH" in plan({"rough": 1_000_000, "fine": 1_000_000}, huge[1:], 1_000_000)
+
+# Only parts that don't vary can meet the narrowest clearance.
+blocks = [{"nominal": 1_000_000, "purchased": {"plus": 0, "minus": 0, "sigma": 0, "cost": 1_000_000_000}}] * 100
+assert "proved to be the cheapest" in (report := plan({}, blocks, 0.000001)) and "100000000000.00" in report
