@@ -54,6 +54,123 @@ test "bad input exits with 2" with scenarios {
   })
 }
 
+// The stack in README.md.
+const pulley = `{"name": "Pulley end play", "unit": "mm", "clearance": {"min": 0.17, "max": 0.35}, "target_yield": 99.73, "processes": [{"name": "turn", "sigma": 0.03}, {"name": "grind", "sigma": 0.004, "tightest": 0.02}], "dimensions": [{"name": "shaft", "nominal": 15.2, "effect": "opens", "costs": {"turn": 2, "grind": 6.5}}, {"name": "bearing", "nominal": 15, "effect": "closes", "purchased": {"plus": 0, "minus": 0.12, "sigma": 0.02, "cost": 4}}]}`
+
+fn refusal(message: Str) -> CommandResult {
+  CommandResult { exit_code: 2, stderr: "tolplan: {message}\n" }
+}
+
+test "a process with a sigma of 0 is refused, even with a tightest or if it's unused"
+    with scenarios {
+  (name, file) = each(
+    ("turn", pulley.replace("0.03", "0")),
+    ("turn", pulley.replace("0.03", `0, "tightest": 0.09`)),
+    ("hone", pulley.replace("0.02}]", `0.02}, {"name": "hone", "sigma": 0}]`)),
+  )
+  with_tool(() => {
+    expect run_command("-", input: file)
+      == refusal("the process \"{name}\" can't have a sigma of 0: it must be at least 0.000001")
+  })
+}
+
+test "a purchased part's sigma is refused if it's 0, or more than half its band" with scenarios {
+  (name, sigma, file) = each(
+    ("bearing", "0", pulley.replace("0.02,", "0,")),
+    ("bearing", "0.060001", pulley.replace("0.02,", "0.060001,")),
+    ("front bearing", "0.18", gearbox.utf8_lossy().replace("0.018", "0.18")),
+  )
+  with_tool(() => {
+    expect run_command("-", input: file) == refusal(
+      "the dimension \"{name}\" can't have a sigma of {sigma} in a band of 0.12: "
+        + "it must be 0.000001 to 0.06, or may be left out"
+    )
+  })
+}
+
+test "a sigma of exactly half the band is planned for" with scenarios {
+  file = pulley.replace("0.02,", "0.06,")
+  stdout = """
+    Pulley end play
+    Clearance 0.17 to 0.35 mm, average gap 0.26 mm, target yield 99.73%
+
+    THE TARGET IS OUT OF REACH with these processes and parts.
+    Most responsible for the spread: bearing, with 99.6% of the variance.
+    It's purchased, so only a different part can improve it.
+    Below is the tightest that the shop can do. It isn't a plan to work to.
+
+    Dimension  Nominal  Tolerance  Process    Cost  Variance
+    shaft         15.2  ±0.02      grind      6.50      0.4%
+    bearing         15  +0/-0.12   purchased  4.00     99.6%
+
+    Total cost                      10.50
+    Yield on a bell curve       86.55228%  about 134,478 in a million don't fit
+    Floor for any distribution  55.35802%  at most 446,420 in a million don't fit
+
+    31.19426 points of the yield depend on assuming a bell curve.
+
+    """
+  with_tool(() => {
+    expect run_command("-", input: file) == CommandResult { exit_code: 1, stdout }
+  })
+}
+
+test "the least sigma, a gauge block and the narrowest band are planned for" with scenarios {
+  file = `{"name": "Pulley end play", "unit": "mm", "clearance": {"min": 0.17, "max": 0.35}, "target_yield": 99.73, "processes": [{"name": "turn", "sigma": 0.03}, {"name": "grind", "sigma": 0.000001}], "dimensions": [{"name": "shaft", "nominal": 17.2, "effect": "opens", "costs": {"turn": 2, "grind": 6.5}}, {"name": "bearing", "nominal": 15, "effect": "closes", "purchased": {"plus": 0, "minus": 0.12, "sigma": 0.02, "cost": 4}}, {"name": "gauge block", "nominal": 1, "effect": "closes", "purchased": {"plus": 0, "minus": 0, "sigma": 0}}, {"name": "shim", "nominal": 1, "effect": "closes", "purchased": {"plus": 0.000001, "minus": 0}}]}`
+  stdout = """
+    Pulley end play
+    Clearance 0.17 to 0.35 mm, average gap 0.2599995 mm, target yield 99.73%
+
+    This plan meets the target, and is proved to be the cheapest that does.
+    Tightening gave a cost of 10.50, swaps 10.50, and an exhaustive search 10.50.
+
+    Dimension    Nominal  Tolerance     Process     Cost  Variance
+    shaft           17.2  ±0.000003     grind       6.50      0.0%
+    bearing           15  +0/-0.12      purchased   4.00    100.0%
+    gauge block        1  ±0            purchased   0.00      0.0%
+    shim               1  +0.000001/-0  purchased*  0.00      0.0%
+    * No sigma was given. Both yields below assume a sixth of the tolerance band.
+
+    Total cost                      10.50
+    Yield on a bell curve       99.99932%  about 7 in a million don't fit
+    Floor for any distribution  95.06167%  at most 49,384 in a million don't fit
+
+    4.93765 points of the yield depend on assuming a bell curve.
+    Without it, the target isn't assured.
+
+    """
+  with_tool(() => {
+    expect run_command("-", input: file) == CommandResult { exit_code: 0, stdout }
+  })
+}
+
+test "if no part varies and the gap misses, the report says how far to move it" with scenarios {
+  file = `{"name": "Gauge", "clearance": {"min": 0.1, "max": 0.2}, "target_yield": 99, "dimensions": [{"name": "slot", "nominal": 10, "effect": "opens", "purchased": {"plus": 0, "minus": 0, "sigma": 0}}, {"name": "block", "nominal": 10, "effect": "closes", "purchased": {"plus": 0, "minus": 0, "sigma": 0}}]}`
+  stdout = """
+    Gauge
+    Clearance 0.1 to 0.2 mm, average gap 0 mm, target yield 99%
+
+    THE TARGET IS OUT OF REACH with these processes and parts.
+    The average gap isn't inside the clearance, and no tolerance can mend that.
+    Changing a nominal size to widen the gap by 0.15 mm would center it.
+    Below is the tightest that the shop can do. It isn't a plan to work to.
+
+    Dimension  Nominal  Tolerance  Process    Cost  Variance
+    slot            10  ±0         purchased  0.00         -
+    block           10  ±0         purchased  0.00         -
+
+    Total cost                      0.00
+    Yield on a bell curve       0.00000%  about 1,000,000 in a million don't fit
+    Floor for any distribution  0.00000%  at most 1,000,000 in a million don't fit
+
+    0.00000 points of the yield depend on assuming a bell curve.
+
+    """
+  with_tool(() => {
+    expect run_command("-", input: file) == CommandResult { exit_code: 1, stdout }
+  })
+}
+
 test "a wrong answer from Python exits with 3, and prints no plan" with scenarios {
   BellCurve.chances_between.answer_next(:ok([0.2]))
   with_tool(() => {
