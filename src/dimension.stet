@@ -32,12 +32,25 @@ pub type Dimension {
   pub readonly callouts: List<Callout>,  // Every plan picks one of these.
 }
   claim @callouts.size > 0
+  claim has_possible_sigmas(@source)
   claim every callout in @callouts { is_permitted(@source, callout) }
 
   // No process is left out, so the cheapest of these callouts is the cheapest that the shop has.
   claim if @source is :made(offers) {
     @callouts.size == offers.size and every i, offer in offers { is_held(offer, @callouts[i]) }
   }
+
+// Every machine varies, and so does every part that's sold with a tolerance. Parts that stay within
+// their band vary most when half are at each end, and then their sigma is half of it.
+pub spec fn has_possible_sigmas(source: Source) -> Bool {
+  match source {
+    :made(offers) => every offer in offers { offer.process.sigma > 0 }
+    :purchased(part) => if part.sigma is some(sigma) {
+      band = part.plus.units + part.minus.units
+      2 * sigma.units <= band and (sigma > 0 or band == 0)
+    }
+  }
+}
 
 // The callout is for this offer, at its price, and the machine can hold the tolerance. That's the
 // same each way, as the average gap assumes, and no wider than it has to be.

@@ -46,6 +46,17 @@ pub fn plan_for(stack: Stack, proof_limit: Size) -> Outcome {
     }
   }
 
+  // Nothing is machined to ±0, and only a part that's sold at ±0 adds nothing to the variance.
+  claim if succeeds {
+    every i, dimension in stack.dimensions {
+      callout = result.plan.callouts[i]
+      match dimension.source {
+        :made(_) => callout.plus > 0 and callout.minus > 0 and callout.sigma > 0
+        :purchased(part) => callout.sigma > 0 or (part.plus == 0 and part.minus == 0)
+      }
+    }
+  }
+
   claim if succeeds {
     result.yields.are_for(stack.margins(), result.plan.variance)
       and (result.yields.normal < stack.target)
