@@ -10,8 +10,6 @@
   how far off it is, and names the largest source of spread, even if another part's one-sided tolerance
   moved the average. If no part varies, it names none, though the spec asks for a name. It could name a
   dimension to resize instead, if the file said which may be.
-- **Should a sigma that can't be true be refused?** Each is believed. So a process with a sigma of 0 and
-  no `tightest` is called out at ±0, and a part that's sold at ±0.001 may have a sigma of 0.5.
 - **Should the floor use a sharper bound when the gap is off center?** It's plain Chebyshev, as the spec
   says. With one limit two sigmas away and the other far off, that's 75%, where the one-sided form gives
   80%. So more of the yield is put down to the bell curve than need be.
@@ -27,6 +25,10 @@
    that's below it.
 7. The plan is for the stack in my file, and the report shows that plan.
 8. A crash in Python, or a yield from it that's too high or too low, gets me an error and never a report.
+9. I'm never told to machine a dimension to ±0.
+10. No yield that I'm shown treats a machined dimension, or a part that's sold with a tolerance, as if
+    it didn't vary.
+11. A file whose sigmas are all possible is never refused for them.
 
 ## Other rules that a user would notice
 - Yields are rounded down to five places, and misfits per million are rounded up. A gap that's exactly
@@ -38,6 +40,12 @@
 - An unknown field, a repeated name or a number with too many places is refused, and never ignored or
   rounded. Names count as the same if they differ only in spaces at their ends, the kind of space,
   invisible characters or how an accent was typed. Case matters, so D and d are different.
+- An impossible sigma gets one line on standard error, which names its process or dimension in double
+  quotes and says what would be accepted. For a purchased part, that includes leaving the sigma out.
+- If several sigmas are impossible, the first such process is named, or else the first such dimension.
+  That comes before a repeated name or a fault in `costs`, and after a field that can't be read.
+- In a band of 0.000001, no sigma can be given, since half the band needs seven places. With none, the
+  part is taken to have a sigma of 0.000001, which errs toward a lower yield.
 - If dimensions tie for the largest spread, the first one listed is named. If no part varies at all,
   none is.
 - When the target is out of reach, the table shows every dimension at its tightest, and the report

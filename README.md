@@ -62,6 +62,11 @@ Python or the output failed. Without its `.foreign` folder, the program can't st
 - A `purchased` part has its supplier's `plus` and `minus`, and is taken to average the middle of
   them. Its `cost` may be left out. So may its `sigma`, which is then a sixth of the band,
   rounded up to six places.
+- A sigma that can't be true is bad input. A process's must be at least 0.000001, even if it has a
+  `tightest` or nothing uses it.
+- A part's *band* is its `plus` and `minus` added together. If you give its sigma, that can be at most
+  half the band, and can be 0 only if the band is. So a part at ±0, such as a gauge block, has a sigma
+  of 0 or none. A part with no sigma is accepted however narrow its band is.
 - Lengths have up to six decimal places and reach 1,000,000. Costs have two and reach 1,000,000,000.
 
 Both yields assume that the parts are independent, that the sigmas are right, and that each process
@@ -90,6 +95,8 @@ tightest plan in doubt, the target is *too close to call*, and isn't said to be 
 - Each made dimension gets one of its own processes, at its price. Its tolerance is ±3 sigma or that
   process's `tightest`, whichever is wider.
 - Each purchased part keeps its supplier's tolerance.
+- Each sigma that the file gives for a dimension or its processes is within the limits above. Nothing
+  is machined to ±0, and every dimension adds to the variance, unless it's a part that's sold at ±0.
 - The total cost and variance are the sums of the dimensions'.
 - The average gap, and its distance from each limit, follow from the nominals, their effects, the
   middle of each purchased part's tolerance and the clearance.
@@ -105,6 +112,9 @@ tightest plan in doubt, the target is *too close to call*, and isn't said to be 
   whenever only the bell curve meets the target. A table that misses it is said not to be a plan.
 - That report is all that goes to standard output. Once it's written, the exit code is 1 if the target
   is out of reach or too close to call, and otherwise 0.
+
+It's also proved that the check of a file's sigmas refuses it just when one of them, used or not, is
+outside those limits. What the refusal says, and which sigma it names, are only tested.
 
 **Where those proofs stop:**
 - "Cheapest" and "out of reach" rest on the checks below, and on two things that are only tested. One
@@ -126,11 +136,12 @@ tightest plan in doubt, the target is *too close to call*, and isn't said to be 
 - The plan that the exhaustive search traces back has the cost that it found, and is within the budget.
 
 **Only tested:** all that's left above, that the file that's opened is the one that you name, the
-fields' names and defaults, the refusal of bad input, the exit code when Python crashes, the order of
-tightening and swaps, and the rest of the report, such as its heading, the shares of variance, the
-misfits in a million and the advice on centering.
+fields' names and defaults, the refusal of other bad input, the exit code when Python crashes, the
+order of tightening and swaps, and the rest of the report, such as its heading, the shares of variance,
+the misfits in a million and the advice on centering.
 
 Small stacks are compared with trying every combination: 1,500 inside the program, and 400 through its
-printed reports. Those include purchased parts with no sigma, no cost or a zero side, sigmas of 0, gaps
-that average on a limit, and searches that stop at `--proof-limit`.
+printed reports. Those include purchased parts with no sigma, no cost or a zero side, gauge blocks, gaps
+that average on a limit, and searches that stop at `--proof-limit`. Another 300 stacks have sigmas on
+each side of their limits, to check the refusals.
 The verdicts on 60 stacks that only just meet or miss their target are checked by 70-digit arithmetic.

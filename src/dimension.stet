@@ -14,6 +14,14 @@ pub type Offers = List<Offer> where it.size > 0
 // A part as its supplier sells it. With no `sigma`, the tolerance is taken to span six of them.
 pub data Purchase { plus: Extent, minus: Extent, sigma: Extent? = none, cost: Price = 0 }
 
+pub fn Purchase.band(self) -> Length { Length(@plus) + @minus }
+
+// The least and the most that the part's sigma can be. In a band of 0.000001, the least is above
+// the most, since no possible sigma can be written in six places.
+pub fn Purchase.sigma_limits(self) -> (Length, Length) {
+  (min(@band(), 0.000001), Length.units(@band().units / 2))
+}
+
 pub type Source = made(Offers) | purchased(Purchase)
 
 // Whether a larger dimension makes the gap wider or narrower.
@@ -89,6 +97,7 @@ pub fn Dimension.new(
   effect: Effect,
   take source: Source,
 ) -> Dimension {
+  proved require has_possible_sigmas(source)
   claim result.name == old name and result.nominal == nominal and result.effect == effect
   claim result.source == old source
 

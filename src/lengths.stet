@@ -20,5 +20,11 @@ pub fn variance_of(sigma: Extent) -> Variance {
 // The standard deviation for a variance, in the stack's unit.
 pub fn sigma_of(variance: Variance) -> F64 { F64(variance).sqrt() / 1e6 }
 
+pub fn short(length: Length) -> Text {
+  claim result == length.text().without_trailing_zeros()  // No digit is rounded away.
+
+  length.text().without_trailing_zeros()
+}
+
 expect variance_of(0.002) == 4_000_000
 expect sigma_of(variance_of(0.003) + variance_of(0.004)) == 0.005

@@ -1,7 +1,7 @@
 // The report that the planner reads.
 import unicode
 import ./dimension { Callout, Dimension }
-import ./lengths { Length, Variance }
+import ./lengths { Variance, short }
 import ./plan { Plan }
 import ./planner { Outcome, Progress }
 import ./stack { Percent, Stack }
@@ -236,12 +236,6 @@ fn share(part: Variance, total: Variance) -> Text {
 }
 
 fn percent(value: Percent) -> Text { "{value.text().without_trailing_zeros()}%" }
-
-fn short(length: Length) -> Text {
-  claim result == length.text().without_trailing_zeros()  // No digit is rounded away.
-
-  length.text().without_trailing_zeros()
-}
 
 fn gap_text(half_millionths: i128) -> Text {
   (sign, size) = (if half_millionths < 0 { "-" } else { "" }, half_millionths.abs())

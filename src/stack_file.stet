@@ -1,8 +1,10 @@
 // Reads a stack from the JSON file that a planner writes. README.md describes the format.
 import json { Json }
 import unicode
-import ./dimension { Dimension, Effect, Offer, Offers, Price, Process, Purchase, Source }
-import ./lengths { Extent }
+import ./dimension {
+  Dimension, Effect, Offer, Offers, Price, Process, Purchase, Source, has_possible_sigmas,
+}
+import ./lengths { Extent, Length, short }
 import ./stack { Clearance, Dimensions, Stack, Target }
 
 // Names go into the report as they are, so none may break a line or steer the terminal.
@@ -109,6 +111,7 @@ pub fn read(bytes: [u8]) -> Stack {
 fn stack_of(file: StackFile) -> Stack {
   claim if succeeds { file.describes(result) }
 
+  check_sigmas(file)
   dimensions = Dimensions.of(read_dimensions(file.dimensions, read_processes(file.processes)))
     else fail InvalidStack { message: "the stack has no dimensions" }
 
@@ -119,6 +122,39 @@ fn stack_of(file: StackFile) -> Stack {
     target: file.target_yield,
     dimensions,
   }
+}
+
+fn check_sigmas(file: StackFile) {
+  claim succeeds
+    == ((every entry in file.processes { entry.sigma > 0 }) and are_parts_possible(file.dimensions))
+
+  for entry in file.processes {
+    if entry.sigma == 0 {
+      fail invalid("process", entry.name, "can't have a sigma of 0: it must be at least 0.000001")
+    }
+  }
+
+  for entry in file.dimensions {
+    if entry.purchased is some(part) and part.sigma is some(sigma) {
+      (least, most) = part.sigma_limits()
+      if not (least <= sigma <= most) {
+        problem = "can't have a sigma of {short(sigma)} in a band of {short(part.band())}"
+        fail invalid("dimension", entry.name, "{problem}: {sigma_advice(least, most)}")
+      }
+    }
+  }
+}
+
+spec fn are_parts_possible(entries: [DimensionEntry]) -> Bool {
+  every entry in entries {
+    if entry.purchased is some(part) { has_possible_sigmas(:purchased(part)) }
+  }
+}
+
+fn sigma_advice(least: Length, most: Length) -> Text {
+  if least > most { return "no sigma of six places fits, but it may be left out" }
+  if least == most { return "it must be {short(least)}, or may be left out" }
+  "it must be {short(least)} to {short(most)}, or may be left out"
 }
 
 fn read_processes(entries: [ProcessEntry]) -> Shop {
@@ -134,6 +170,7 @@ fn read_processes(entries: [ProcessEntry]) -> Shop {
 }
 
 fn read_dimensions(entries: [DimensionEntry], shop: Shop) -> List<Dimension> {
+  proved require are_parts_possible(entries) and every _, process in shop { process.sigma > 0 }
   claim if succeeds { are_dimensions_of(result, entries, shop) }
 
   var names = Set<Text>(), dimensions = List<Dimension>()

@@ -112,6 +112,38 @@ test "numbers out of range are refused, and none is rounded" {
   expect problem("6.5", "-1") == `"dimensions[0].costs.*, line 7": must be 0 to 1000000000`
 }
 
+// What's wrong with the sample once its bearing has these figures.
+fn problem_with_bearing(plus: Extent, minus: Extent, sigma: Extent?) -> Text {
+  given = if sigma is some(number) { `, "sigma": ` + number.text() } else { "" }
+  problem(`"plus": 0, "minus": 0.12`, "\"plus\": {plus}, \"minus\": {minus}{given}")
+}
+
+test "a part's band is both sides of its tolerance, and half of it isn't rounded up" {
+  expect problem_with_bearing(0.02, 0.1, each(0.000001, 0.06)) == "nothing"
+  expect problem_with_bearing(0.02, 0.100001, 0.060001)
+    .ends_with("in a band of 0.120001: it must be 0.000001 to 0.06, or may be left out")
+  expect problem_with_bearing(1_000_000, 1_000_000, 1_000_000) == "nothing"
+}
+
+test "a part at ±0 has a sigma of 0 or none" {
+  expect problem_with_bearing(0, 0, each(0, none)) == "nothing"
+  expect problem_with_bearing(0, 0, 0.000001)
+    == `the dimension "bearing" can't have a sigma of 0.000001 in a band of 0: it must be 0, or may be left out`
+}
+
+test "a band that's too narrow for any sigma is accepted without one" {
+  expect problem_with_bearing(0.000001, 0, none) == "nothing"
+  expect problem_with_bearing(0.000001, 0, each(0, 0.000001))
+    .ends_with("in a band of 0.000001: no sigma of six places fits, but it may be left out")
+}
+
+test "a process is named before a dimension, wherever it is in the file" {
+  file = `{"name": "x", "clearance": {"min": 0, "max": 1}, "target_yield": 90, "dimensions": [{"name": "pin", "nominal": 1, "effect": "opens", "purchased": {"plus": 0, "minus": 0, "sigma": 1}}], "processes": [{"name": "turn", "sigma": 0}, {"name": "bore", "sigma": 0}]}`
+  expect read(file) fails InvalidStack {
+    message: `the process "turn" can't have a sigma of 0: it must be at least 0.000001`,
+  }
+}
+
 test "an empty stack is refused" {
   empty = `{"name": "x", "clearance": {"min": 0, "max": 1}, "target_yield": 90, "dimensions": []}`
   expect read(empty) fails InvalidStack { message: "the stack has no dimensions" }
