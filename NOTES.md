@@ -1,18 +1,7 @@
 # Notes
 
 ## Open questions about the spec
-- **When can a machine "hold" a tolerance?** The spec doesn't say. Here it can if the tolerance is
-  at least three of the process's standard deviations, and no tighter than the `tightest` that the
-  shop gives for it. A shop that wants more room than that says so with `tightest`.
-- **Which yield has to meet the target?** Here it's the bell-curve yield. Chebyshev's floor is shown
-  beside it, with a warning when it's below the target, but doesn't steer the plan.
-- **Which dimension is "most responsible" when the average gap misses the clearance?** The report says
-  how far off it is, and names the largest source of spread, even if another part's one-sided tolerance
-  moved the average. If no part varies, it names none, though the spec asks for a name. It could name a
-  dimension to resize instead, if the file said which may be.
-- **Should the floor use a sharper bound when the gap is off center?** It's plain Chebyshev, as the spec
-  says. With one limit two sigmas away and the other far off, that's 75%, where the one-sided form gives
-  80%. So more of the yield is put down to the bell curve than need be.
+None.
 
 ## Rules that must always hold
 1. I'm never told to hold a tolerance that my machines can't hold.
@@ -31,6 +20,12 @@
 11. A file whose sigmas are all possible is never refused for them.
 
 ## Other rules that a user would notice
+- A machine holds three sigmas, or its `tightest` if that's wider.
+- The bell-curve yield is the one that has to meet the target. The floor doesn't steer the plan.
+- The floor is plain Chebyshev, by the nearer limit, even if the gap is off center.
+- When the average gap misses the clearance, the report says by how much to move it, and names the
+  largest source of spread. If no part varies, it names none, since nothing in the file says which
+  nominal is wrong.
 - Yields are rounded down to five places, and misfits per million are rounded up. A gap that's exactly
   on a limit fits.
 - A plan meets the target if its printed yield does. That comes from a float, so the true yield can be
@@ -46,7 +41,6 @@
   That comes before a repeated name or a fault in `costs`, and after a field that can't be read.
 - In a band of 0.000001, no sigma can be given, since half the band needs seven places. With none, the
   part is taken to have a sigma of 0.000001, which errs toward a lower yield.
-- If dimensions tie for the largest spread, the first one listed is named. If no part varies at all,
-  none is.
+- If dimensions tie for the largest spread, the first one listed is named.
 - When the target is out of reach, the table shows every dimension at its tightest, and the report
   says what change of nominal would center the gap. Nominal sizes are never changed for you.

@@ -73,6 +73,10 @@ Both yields assume that the parts are independent, that the sigmas are right, an
 is centered on its nominal. The floor goes by the nearer limit, so it's cautious for a gap that's off
 center.
 
+When the average gap misses the clearance, the report says by how much to move it, and names the
+largest source of spread, which needn't be the size that's wrong. If no part varies, it names no
+dimension, since nothing in the file says which nominal is wrong.
+
 ## How it searches
 Python's `statistics.NormalDist`, in a sandbox with no network and none of your files, gives the normal
 yields, and the planner checks each against a formula of its own. From those it finds the *budget*:
@@ -103,8 +107,8 @@ tightest plan in doubt, the target is *too close to call*, and isn't said to be 
 - The floor is Chebyshev's bound for the nearer limit, rounded down. In any batch of assemblies that
   strays from the average gap no more than the plan's variance says, at least that share fits.
 - If a plan is called cheapest, no combination that meets the target costs less.
-- The target is called out of reach only if no combination meets it. The dimension that's named then
-  varies at least as much, at its best, as any other does at its best.
+- The target is called out of reach only if no combination meets it. If any part varies, a dimension
+  is then named, which varies at least as much, at its best, as any other does at its best.
 - The report's verdict is the planner's, and that of an unproved plan never has the word "cheapest".
   Each row has its own dimension's name, nominal, tolerance, process and cost, and the total cost and
   both yields are the plan's.
