@@ -85,8 +85,12 @@ whichever dimension buys the most yield for the money until it's within the budg
 cheaper swaps. Last, an exhaustive search either confirms that plan or finds the cheapest.
 
 That search stops after `--proof-limit` partial plans, ten million by default, which can take 500 MB.
-The report then says that a cheaper plan may exist. With five processes for each dimension, a stack
-of 500 is settled in about a second, and one of 3,500 gets an unproved plan in about a minute.
+The report then says that a cheaper plan may exist.
+
+The time grows about as the square of the number of dimensions. With five processes for each, measured
+on two machines, 500 dimensions took 1.5 to 2.5 seconds, 2,000 took 22 to 31, and 3,500 took 78 to 91.
+The stack of 500 that test/large.py draws gets a plan that's proved cheapest, but those of 2,000 and
+3,500 reach the proof limit.
 
 Floats can't always settle a yield that's within a billionth of a percentage point of the target. If
 they leave a cheaper plan in doubt, the report says so, and calls no plan cheapest. If they leave the
