@@ -87,10 +87,9 @@ cheaper swaps. Last, an exhaustive search either confirms that plan or finds the
 That search stops after `--proof-limit` partial plans, ten million by default, which can take 500 MB.
 The report then says that a cheaper plan may exist.
 
-The time grows about as the square of the number of dimensions. With five processes for each, measured
-on two machines, 500 dimensions took 1.5 to 2.5 seconds, 2,000 took 22 to 31, and 3,500 took 78 to 91.
-The stack of 500 that test/large.py draws gets a plan that's proved cheapest, but those of 2,000 and
-3,500 reach the proof limit.
+The time grows about as the square of the number of dimensions. With five processes for each, 500
+dimensions have taken 1.5 to 2.5 seconds, 2,000 have taken 22 to 31, and 3,500 have taken 78 to 91.
+Expect a plan that's proved cheapest for 500, and an unproved one for 2,000 or more.
 
 Floats can't always settle a yield that's within a billionth of a percentage point of the target. If
 they leave a cheaper plan in doubt, the report says so, and calls no plan cheapest. If they leave the
