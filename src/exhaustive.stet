@@ -81,6 +81,7 @@ fn extensions(frontier: [Point], callouts: [Callout], bounds: Bounds) -> List<Po
 
   var points = List<Point>()
   for parent, point in frontier {
+    // Every point so far has been tried with every callout.
     invariant every before in frontier[..parent] { covers_each(points, before, callouts, bounds) }
 
     for choice, callout in callouts {
