@@ -19,6 +19,13 @@ None.
     it didn't vary.
 11. A file whose sigmas are all possible is never refused for them.
 
+Those hold for a file with `gaps` too, gap by gap, and so do these:
+
+12. A plan gives each dimension one process, and with those processes every gap meets its own target.
+13. If it's called cheapest, no choice of processes meets every target for less.
+14. The yields for all gaps at once never promise more than the gaps' own yields guarantee, however
+    their misfits overlap.
+
 ## Other rules that a user would notice
 - A machine holds three sigmas, or its `tightest` if that's wider.
 - The bell-curve yield is the one that has to meet the target. The floor doesn't steer the plan.
@@ -44,3 +51,19 @@ None.
 - If dimensions tie for the largest spread, the first one listed is named.
 - When the target is out of reach, the table shows every dimension at its tightest, and the report
   says what change of nominal would center the gap. Nominal sizes are never changed for you.
+
+With `gaps`:
+- A gap has to spell a dimension's name exactly, as `costs` does a process's. Any other spelling is an
+  unknown dimension. A gap may have the same name as a dimension.
+- A `clearance`, `gaps` or `effect` that's null still counts as given. A `target_yield` that's null
+  counts as left out. The file's `target_yield` is held to its limits even if no gap uses it.
+- A refusal names the gap or dimension at fault in double quotes, even for a field that can't be read.
+  Faults in the processes and dimensions come first, then each gap's in turn, and last a dimension
+  that's in no gap.
+- Gaps keep the file's order. Dimensions keep the order of `dimensions`, in every table and list.
+- If any gap is out of reach or too close to call, every dimension is shown at its tightest, and each
+  such gap's section says which it is, with advice from its own dimensions. The verdict is "too close
+  to call" only if no gap is out of reach.
+- Advice on centering is followed by the gap's machined dimensions that are in no other gap, or "none".
+- A plan that isn't proved cheapest has a second line, which says that the search stopped at
+  `--proof-limit`, or else that a cheaper plan is too close to call.
