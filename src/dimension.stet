@@ -24,9 +24,6 @@ pub fn Purchase.sigma_limits(self) -> (Length, Length) {
 
 pub type Source = made(Offers) | purchased(Purchase)
 
-// Whether a larger dimension makes the gap wider or narrower.
-pub type Effect = opens | closes
-
 // What a plan says about one dimension. A purchased part has no process.
 pub data Callout { process: Text?, plus: Length, minus: Length, sigma: Extent, cost: Price }
 
@@ -35,7 +32,6 @@ pub fn Callout.variance(self) -> Variance { lengths.variance_of(@sigma) }
 pub type Dimension {
   pub readonly name: Text,
   pub readonly nominal: Extent,
-  pub readonly effect: Effect,
   pub readonly source: Source,
   pub readonly callouts: List<Callout>,  // Every plan picks one of these.
 }
@@ -91,14 +87,9 @@ pub spec fn is_permitted(source: Source, callout: Callout) -> Bool {
   }
 }
 
-pub fn Dimension.new(
-  take name: Text,
-  nominal: Extent,
-  effect: Effect,
-  take source: Source,
-) -> Dimension {
+pub fn Dimension.new(take name: Text, nominal: Extent, take source: Source) -> Dimension {
   proved require has_possible_sigmas(source)
-  claim result.name == old name and result.nominal == nominal and result.effect == effect
+  claim result.name == old name and result.nominal == nominal
   claim result.source == old source
 
   callouts: List<Callout> = match source {
@@ -106,7 +97,7 @@ pub fn Dimension.new(
     :purchased(part) => [part.callout()]
   }
 
-  Dimension { name, nominal, effect, source, callouts }
+  Dimension { name, nominal, source, callouts }
 }
 
 fn Offer.callout(self) -> Callout {
@@ -139,17 +130,13 @@ pub spec fn Dimension.smallest(self) -> Int {
   @nominal.units - if @source is :purchased(part) { part.minus.units } else { 0 }
 }
 
-// Twice what this dimension adds to the gap on average, in millionths of the unit. A purchased part
-// is taken to average the middle of its tolerance, which the doubling keeps whole.
+// Twice this dimension's average size, in millionths of the unit. A purchased part is taken to
+// average the middle of its tolerance, which the doubling keeps whole.
 pub fn Dimension.twice_mean(self) -> Int {
   bias = match @source {
     :made(_) => 0
     :purchased(part) => part.plus.units - part.minus.units
   }
 
-  size = 2 * @nominal.units + bias
-  match @effect {
-    :opens => size
-    :closes => -size
-  }
+  2 * @nominal.units + bias
 }

@@ -1,8 +1,8 @@
 fn made_by(process: Process) -> Dimension {
-  Dimension("shaft", 40, :opens, :made([Offer { process, cost: 2.50 }]))
+  Dimension("shaft", 40, :made([Offer { process, cost: 2.50 }]))
 }
 
-fn bought(part: Purchase) -> Dimension { Dimension("bearing", 15, :closes, :purchased(part)) }
+fn bought(part: Purchase) -> Dimension { Dimension("bearing", 15, :purchased(part)) }
 
 test "a process is called out at three sigmas" {
   expect made_by(Process { name: "turn", sigma: 0.02 }).callouts
@@ -26,5 +26,5 @@ test "an unknown sigma is a sixth of the tolerance band, rounded up" {
 
 test "a one-sided tolerance moves the average size" {
   expect made_by(Process { name: "turn", sigma: 0.02 }).twice_mean() == 2 * 40_000_000
-  expect bought(Purchase { plus: 0, minus: 0.12 }).twice_mean() == -2 * 14_940_000
+  expect bought(Purchase { plus: 0, minus: 0.12 }).twice_mean() == 2 * 14_940_000
 }

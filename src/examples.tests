@@ -2,6 +2,7 @@
 import ./dimension { Dimension, Offer, Offers, Price, Process, Purchase }
 import ./lengths { Extent }
 import ./plan { Plan }
+import ./stack { Clearance, Gap, Target }
 
 // A dimension with a process for each cost and sigma. They're named "0", "1" and so on.
 pub fn made(processes: [(Price, Extent)]) -> Dimension {
@@ -10,16 +11,25 @@ pub fn made(processes: [(Price, Extent)]) -> Dimension {
     offers.push(Offer { process: Process { name: "{i}", sigma }, cost })
   }
 
-  Dimension("made", 0, :opens, :made(Offers.of(offers) else panic("a test lists a process")))
+  Dimension("made", 0, :made(Offers.of(offers) else panic("a test lists a process")))
 }
 
 pub fn purchased(cost: Price, sigma: Extent) -> Dimension {
-  Dimension("bought", 0, :closes, :purchased(Purchase { plus: 0.1, minus: 0.1, sigma, cost }))
+  Dimension("bought", 0, :purchased(Purchase { plus: 0.1, minus: 0.1, sigma, cost }))
 }
 
 // The only kind of dimension that doesn't vary.
 pub fn gauge_block(cost: Price) -> Dimension {
-  Dimension("block", 0, :closes, :purchased(Purchase { plus: 0, minus: 0, sigma: 0, cost }))
+  Dimension("block", 0, :purchased(Purchase { plus: 0, minus: 0, sigma: 0, cost }))
+}
+
+// A gap that's opened by the dimensions at these positions.
+pub fn gap_of(
+  members: [Int],
+  clearance: Clearance = Clearance { min: -1, max: 1 },
+  target: Target = 99.73,
+) -> Gap {
+  Gap { name: "test", clearance, target, effects: Map.of(members, at => (at, stack.Effect.opens)) }
 }
 
 // The plan's processes, with a dash for each purchased part, as in "1 - 0".

@@ -59,7 +59,7 @@ pub fn plan_for(stack: Stack, proof_limit: Size) -> Outcome {
 
   claim if succeeds {
     result.yields.are_for(stack.margins(), result.plan.variance)
-      and (result.yields.normal < stack.target)
+      and (result.yields.normal < stack.gap.target)
         == (result.verdict is :out_of_reach(_) | :too_close_to_call(_))
   }
 
@@ -69,13 +69,13 @@ pub fn plan_for(stack: Stack, proof_limit: Size) -> Outcome {
 
   // These two go by the target itself, so they hold only if the budget is right.
   claim if succeeds and result.verdict is :cheapest(_) | :not_proved_cheapest(_) | :close_rival {
-    not clearly_misses(stack.margins(), result.plan.variance, stack.target)
+    not clearly_misses(stack.margins(), result.plan.variance, stack.gap.target)
   }
 
   claim if succeeds and spread_never_helps(stack.margins()) {
     every rival: Plan {
       if is_choice_for(stack.dimensions, rival.callouts)
-          and may_meet(stack.margins(), rival.variance, stack.target) {
+          and may_meet(stack.margins(), rival.variance, stack.gap.target) {
         match result.verdict {
           :cheapest(_) => result.plan.cost <= rival.cost
           :not_proved_cheapest(_) | :close_rival | :too_close_to_call(_) => true
@@ -86,12 +86,12 @@ pub fn plan_for(stack: Stack, proof_limit: Size) -> Outcome {
   }
 
   margins = stack.margins()
-  budget = yields.variance_budget(margins, stack.target)
+  budget = yields.variance_budget(margins, stack.gap.target)
   (plan, verdict) = decide(stack, budget, proof_limit)
 
   // The search went by the budget alone, so ask about the plan itself before promising anything.
   figures = yields.at(margins, plan.variance)
-  if (figures.normal < stack.target) != (verdict is :out_of_reach(_) | :too_close_to_call(_)) {
+  if (figures.normal < stack.gap.target) != (verdict is :out_of_reach(_) | :too_close_to_call(_)) {
     fail YieldError.inconsistent
   }
 

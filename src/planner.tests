@@ -2,7 +2,7 @@ import random
 import sim
 import ./bell_curve { BellCurve }
 import ./dimension { Price }
-import ./examples { gauge_block, made, processes, purchased }
+import ./examples { gap_of, gauge_block, made, processes, purchased }
 import ./lengths { Extent, Length }
 import ./stack { Clearance, Dimensions, Target }
 
@@ -11,7 +11,8 @@ const ample = 1_000_000
 // The examples' nominals are all 0, so the gap averages 0.
 fn stack_of(dimensions: [Dimension], clearance: Clearance, target: Target = 99.73) -> Stack {
   listed = Dimensions.of(copy dimensions) else panic("a test lists a dimension")
-  Stack { name: "test", unit: "mm", clearance, target, dimensions: listed }
+  gap = gap_of(List.filled_by(listed.size, at => at), clearance, target)
+  Stack { unit: "mm", dimensions: listed, gap }
 }
 
 // Grinding the two small dimensions is the best value, but grinding the large one is enough alone,
@@ -170,8 +171,9 @@ fn area_up_to(z: F64) -> F64 {
 fn least_cost(menus: [List<(Price, Extent)>], goal: Stack, cost: Money, variance: F64) -> Money? {
   menu = menus.first() else {
     sigma = variance.sqrt()
-    fits = area_up_to(F64(goal.clearance.max) / sigma) - area_up_to(F64(goal.clearance.min) / sigma)
-    return if 100.0 * fits >= F64(goal.target) { cost } else { none }
+    fits = area_up_to(F64(goal.gap.clearance.max) / sigma)
+      - area_up_to(F64(goal.gap.clearance.min) / sigma)
+    return if 100.0 * fits >= F64(goal.gap.target) { cost } else { none }
   }
 
   menu

@@ -34,9 +34,9 @@ pub fn report(stack: Stack, outcome: Outcome) -> Text {
 }
 
 fn heading(stack: Stack) -> Text {
-  limits = "{short(stack.clearance.min)} to {short(stack.clearance.max)} {stack.unit}"
-  average = "{gap_text(stack.twice_mean())} {stack.unit}"
-  "{stack.name}\nClearance {limits}, average gap {average}, target yield {percent(stack.target)}"
+  limits = "{short(stack.gap.clearance.min)} to {short(stack.gap.clearance.max)} {stack.unit}"
+  average = "{gap_text(stack.gap.twice_mean(stack.dimensions))} {stack.unit}"
+  "{stack.gap.name}\nClearance {limits}, average gap {average}, target yield {percent(stack.gap.target)}"
 }
 
 fn verdict(stack: Stack, outcome: Outcome) -> Text {
@@ -214,17 +214,17 @@ fn total_rows(outcome: Outcome) -> List<List<Text>> {
 
 fn bell_curve_note(stack: Stack, yields: Yields) -> Text {
   claim result.ends_with("is met even without it, if the parts are independent.")
-    == (yields.floor >= stack.target)
+    == (yields.floor >= stack.gap.target)
 
   // The reader is told how much rests on the bell curve, and warned if the target does.
   claim result.starts_with("{yields.normal - yields.floor} points of the yield depend on")
-  claim if yields.floor < stack.target <= yields.normal {
+  claim if yields.floor < stack.gap.target <= yields.normal {
     result.ends_with("the target isn't assured.")
   }
 
   reliance = "{yields.normal - yields.floor} points of the yield depend on assuming a bell curve."
-  if yields.normal < stack.target { return reliance }
-  if yields.floor < stack.target { return "{reliance}\nWithout it, the target isn't assured." }
+  if yields.normal < stack.gap.target { return reliance }
+  if yields.floor < stack.gap.target { return "{reliance}\nWithout it, the target isn't assured." }
   "{reliance}\nThe target is met even without it, if the parts are independent."
 }
 

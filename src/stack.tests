@@ -1,11 +1,12 @@
-import ./dimension { Effect, Purchase }
+import ./dimension { Purchase }
 import ./lengths { Extent }
 
 // The margins, in the stack's unit, of one purchased part of size 10 in a clearance of -11 to 11.
 fn margins_of(effect: Effect, plus: Extent, minus: Extent) -> (F64, F64) {
-  part = Dimension("part", 10, effect, :purchased(Purchase { plus, minus }))
+  part = Dimension("part", 10, :purchased(Purchase { plus, minus }))
   clearance = Clearance { min: -11, max: 11 }
-  margins = Stack { name: "test", unit: "mm", clearance, target: 99, dimensions: [part] }.margins()
+  gap = Gap { name: "test", clearance, target: 99, effects: Map.of_pairs([(0, effect)]) }
+  margins = gap.margins([part])
   (in_units(margins.lower), in_units(margins.upper))
 }
 
@@ -23,4 +24,14 @@ test "half a millionth isn't lost" {
 
 test "a margin is negative if the average gap is past its limit" {
   expect margins_of(:opens, 3, 0) == (22.5, -0.5)
+}
+
+test "a dimension that isn't in a gap doesn't move it" {
+  parts = [1, 20, 300].map(size => {
+    Dimension("part", lengths.Length(size), :purchased(Purchase { plus: 0, minus: 0 }))
+  })
+
+  effects = Map.of_pairs([(2, Effect.opens), (0, Effect.closes)])
+  gap = Gap { name: "test", clearance: Clearance { min: 0, max: 1 }, target: 99, effects }
+  expect in_units(gap.twice_mean(parts)) == 299.0
 }

@@ -2,10 +2,10 @@
 import json { Json }
 import unicode
 import ./dimension {
-  Dimension, Effect, Offer, Offers, Price, Process, Purchase, Source, has_possible_sigmas,
+  Dimension, Offer, Offers, Price, Process, Purchase, Source, has_possible_sigmas,
 }
 import ./lengths { Extent, Length, short }
-import ./stack { Clearance, Dimensions, Stack, Target }
+import ./stack { Clearance, Dimensions, Effect, Effects, Gap, Stack, Target }
 
 // Names go into the report as they are, so none may break a line or steer the terminal.
 type Name = Text where is_name(it), "must be one line of text that isn't blank"
@@ -32,17 +32,27 @@ data StackFile is Json {
   clearance: Clearance,
   target_yield: Target,
   processes: List<ProcessEntry> = [],
-  dimensions: List<DimensionEntry>,
+  dimensions: List<StackEntry>,
 }
 
 data ProcessEntry { name: Name, sigma: Extent, tightest: Extent = 0 }
 
-data DimensionEntry {
+data DimensionEntry { name: Name, nominal: Extent, costs: Map<Text, Price>?, purchased: Purchase? }
+
+// A dimension, and what it does to the stack's gap.
+data StackEntry {
   name: Name,
   nominal: Extent,
   effect: Effect,
   costs: Map<Text, Price>?,
   purchased: Purchase?,
+}
+
+fn StackEntry.dimension(self) -> DimensionEntry {
+  claim result.name == @name and result.nominal == @nominal
+  claim identical(result.costs, @costs) and result.purchased == @purchased
+
+  DimensionEntry { name: @name, nominal: @nominal, costs: @costs, purchased: @purchased }
 }
 
 pub data InvalidStack { message: Text }
@@ -51,13 +61,22 @@ type Shop = Map<Text, Process>
 
 // The stack has everything that the file says, in the file's order, and nothing else.
 spec fn StackFile.describes(self, stack: Stack) -> Bool {
-  stack.name == @name
+  stack.gap.name == @name
     and stack.unit == @unit
-    and stack.clearance == @clearance
-    and stack.target == @target_yield
-    and any shop: Shop {
-      is_shop_of(shop, @processes) and are_dimensions_of(stack.dimensions, @dimensions, shop)
-    }
+    and stack.gap.clearance == @clearance
+    and stack.gap.target == @target_yield
+    and (every at, entry in @dimensions { stack.gap.effects.get(at) == entry.effect })
+    and are_listed(stack.dimensions, @processes, @dimensions.map(entry => entry.dimension()))
+}
+
+spec fn are_listed(
+  dimensions: [Dimension],
+  processes: [ProcessEntry],
+  entries: [DimensionEntry],
+) -> Bool {
+  any shop: Shop {
+    is_shop_of(shop, processes) and are_dimensions_of(dimensions, entries, shop)
+  }
 }
 
 // The shop has just the file's processes, each under its own name and with its own figures.
@@ -77,7 +96,6 @@ spec fn are_dimensions_of(dimensions: [Dimension], entries: [DimensionEntry], sh
   dimensions.size == entries.size and every i, entry in entries {
     dimensions[i].name == entry.name
       and dimensions[i].nominal == entry.nominal
-      and dimensions[i].effect == entry.effect
       and is_source_of(dimensions[i].source, entry, shop)
   }
 }
@@ -111,30 +129,33 @@ pub fn read(bytes: [u8]) -> Stack {
 fn stack_of(file: StackFile) -> Stack {
   claim if succeeds { file.describes(result) }
 
-  check_sigmas(file)
-  dimensions = Dimensions.of(read_dimensions(file.dimensions, read_processes(file.processes)))
-    else fail InvalidStack { message: "the stack has no dimensions" }
+  dimensions = dimensions_of(file.processes, file.dimensions.map(entry => entry.dimension()))
+  var effects: Effects = Map()
+  for at, entry in file.dimensions { effects[at] = entry.effect }
 
-  Stack {
-    name: file.name,
-    unit: file.unit,
-    clearance: file.clearance,
-    target: file.target_yield,
-    dimensions,
-  }
+  gap = Gap { name: file.name, clearance: file.clearance, target: file.target_yield, effects }
+  Stack { unit: file.unit, dimensions, gap }
 }
 
-fn check_sigmas(file: StackFile) {
-  claim succeeds
-    == ((every entry in file.processes { entry.sigma > 0 }) and are_parts_possible(file.dimensions))
+fn dimensions_of(processes: [ProcessEntry], entries: [DimensionEntry]) -> Dimensions {
+  claim if succeeds { are_listed(result, processes, entries) }
 
-  for entry in file.processes {
+  check_sigmas(processes, entries)
+  Dimensions.of(read_dimensions(entries, read_processes(processes)))
+    else fail InvalidStack { message: "the stack has no dimensions" }
+}
+
+fn check_sigmas(processes: [ProcessEntry], dimensions: [DimensionEntry]) {
+  claim succeeds
+    == ((every entry in processes { entry.sigma > 0 }) and are_parts_possible(dimensions))
+
+  for entry in processes {
     if entry.sigma == 0 {
       fail invalid("process", entry.name, "can't have a sigma of 0: it must be at least 0.000001")
     }
   }
 
-  for entry in file.dimensions {
+  for entry in dimensions {
     if entry.purchased is some(part) and part.sigma is some(sigma) {
       (least, most) = part.sigma_limits()
       if not (least <= sigma <= most) {
@@ -179,7 +200,7 @@ fn read_dimensions(entries: [DimensionEntry], shop: Shop) -> List<Dimension> {
       fail invalid("dimension", entry.name, "is listed twice")
     }
 
-    dimensions.push(Dimension(entry.name, entry.nominal, entry.effect, read_source(entry, shop)))
+    dimensions.push(Dimension(entry.name, entry.nominal, read_source(entry, shop)))
   }
 
   dimensions

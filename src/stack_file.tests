@@ -21,7 +21,7 @@ fn problem(before: Str, after: Str) -> Text {
 
 test "a stack is read with its processes and purchased parts" {
   pulley = read(sample)
-  expect pulley.name == "Pulley" and pulley.unit == "mm" and pulley.target == 99.73
+  expect pulley.gap.name == "Pulley" and pulley.unit == "mm" and pulley.gap.target == 99.73
   expect pulley.dimensions[0].source == :made([
     Offer { process: Process { name: "turn", sigma: 0.03 }, cost: 2 },
     Offer { process: Process { name: "grind", sigma: 0.004, tightest: 0.02 }, cost: 6.5 },
