@@ -23,6 +23,11 @@ pub data Gap { name: Text, clearance: Clearance, target: Target, effects: Effect
 // Dimensions that are all in one gap, which has the stack's name.
 pub data Stack { unit: Text, dimensions: Dimensions, gap: Gap }
 
+pub type Gaps = List<Gap> where it.size > 0
+
+// Dimensions that may each be in several gaps.
+pub data Assembly { name: Text, unit: Text, dimensions: Dimensions, gaps: Gaps }
+
 // How far the average gap is above the clearance's lower limit and below its upper one, in
 // half-millionths of the unit. One of them is negative if the average is outside the clearance.
 pub data Margins { lower: i128, upper: i128 }

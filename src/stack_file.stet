@@ -8,14 +8,14 @@ import ./lengths { Extent, Length, short }
 import ./stack { Clearance, Dimensions, Effect, Effects, Gap, Stack, Target }
 
 // Names go into the report as they are, so none may break a line or steer the terminal.
-type Name = Text where is_name(it), "must be one line of text that isn't blank"
+pub type Name = Text where is_name(it), "must be one line of text that isn't blank"
 
 fn is_name(text: Str) -> Bool {
   not text.is_blank() and not text.chars.any(c => c is '\n' | '\t' or c.is_unsafe_to_print())
 }
 
 // A name as a reader of the report sees it. Unlike `unicode.name_key`, this keeps D and d apart.
-fn as_seen(name: Str) -> Text {
+pub fn as_seen(name: Str) -> Text {
   var seen = ""
   for c in name.chars {
     if not unicode.is_default_ignorable(c) {
@@ -35,9 +35,14 @@ data StackFile is Json {
   dimensions: List<StackEntry>,
 }
 
-data ProcessEntry { name: Name, sigma: Extent, tightest: Extent = 0 }
+pub data ProcessEntry { name: Name, sigma: Extent, tightest: Extent = 0 }
 
-data DimensionEntry { name: Name, nominal: Extent, costs: Map<Text, Price>?, purchased: Purchase? }
+pub data DimensionEntry {
+  name: Name,
+  nominal: Extent,
+  costs: Map<Text, Price>?,
+  purchased: Purchase?,
+}
 
 // A dimension, and what it does to the stack's gap.
 data StackEntry {
@@ -69,7 +74,7 @@ spec fn StackFile.describes(self, stack: Stack) -> Bool {
     and are_listed(stack.dimensions, @processes, @dimensions.map(entry => entry.dimension()))
 }
 
-spec fn are_listed(
+pub spec fn are_listed(
   dimensions: [Dimension],
   processes: [ProcessEntry],
   entries: [DimensionEntry],
@@ -137,7 +142,7 @@ fn stack_of(file: StackFile) -> Stack {
   Stack { unit: file.unit, dimensions, gap }
 }
 
-fn dimensions_of(processes: [ProcessEntry], entries: [DimensionEntry]) -> Dimensions {
+pub fn dimensions_of(processes: [ProcessEntry], entries: [DimensionEntry]) -> Dimensions {
   claim if succeeds { are_listed(result, processes, entries) }
 
   check_sigmas(processes, entries)
@@ -229,6 +234,6 @@ fn read_offers(name: Str, costs: Map<Text, Price>, shop: Shop) -> Offers {
   Offers.of(offers) else fail invalid("dimension", name, "has no process to make it")
 }
 
-fn invalid(kind: Str, name: Str, problem: Str) -> InvalidStack {
+pub fn invalid(kind: Str, name: Str, problem: Str) -> InvalidStack {
   InvalidStack { message: "the {kind} {json.quote(name)} {problem}" }
 }

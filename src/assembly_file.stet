@@ -1,0 +1,153 @@
+// Reads an assembly from a file that has `gaps`. README.md describes the format.
+import json { Json }
+import ./dimension { Dimension }
+import ./stack { Assembly, Clearance, Effects, Gap, Gaps, Target }
+import ./stack_file { DimensionEntry, InvalidStack, Name, ProcessEntry, are_listed, invalid }
+
+// The two fields that say which kind of file this is.
+data Outline is Json { clearance: json.RawJson?, gaps: json.RawJson? }
+
+// Whether the file is for this module to read, and not for stack_file.
+pub fn has_gaps(bytes: [u8]) -> Bool {
+  outline = json.decode<Outline>(bytes) catch e { fail InvalidStack { message: "{e}" } }
+  if (outline.clearance is none) == (outline.gaps is none) {
+    fail InvalidStack { message: `the file needs "clearance" or "gaps", but not both` }
+  }
+
+  outline.gaps is not none
+}
+
+data AssemblyFile is Json {
+  name: Name,
+  unit: Name = "mm",
+  target_yield: Target?,
+  processes: List<ProcessEntry> = [],
+  dimensions: List<DimensionEntry>,
+  gaps: List<GapEntry>,
+}
+
+data GapEntry {
+  name: Name,
+  clearance: Clearance,
+  target_yield: Target?,
+  opens: List<Text> = [],
+  closes: List<Text> = [],
+}
+
+// The assembly has everything that the file says, in the file's order, and nothing else.
+spec fn AssemblyFile.describes(self, assembly: Assembly) -> Bool {
+  assembly.name == @name
+    and assembly.unit == @unit
+    and are_listed(assembly.dimensions, @processes, @dimensions)
+    and assembly.gaps.size == @gaps.size
+    and every i, entry in @gaps {
+      entry.describes(assembly.gaps[i], assembly.dimensions, @target_yield)
+    }
+}
+
+spec fn GapEntry.describes(self, gap: Gap, dimensions: [Dimension], fallback: Target?) -> Bool {
+  gap.name == @name
+    and gap.clearance == @clearance
+    and (@target_yield else fallback) == gap.target
+    and @has_effects(gap.effects, dimensions)
+}
+
+// No name in either list is passed over, and each dimension is on the side that lists it.
+spec fn GapEntry.has_effects(self, effects: Effects, dimensions: [Dimension]) -> Bool {
+  (every name in @opens + @closes {
+    any dimension in dimensions { dimension.name == name }
+  })
+    and every at, dimension in dimensions {
+      (effects.get(at) is some(:opens)) == @opens.has(dimension.name)
+        and (effects.get(at) is some(:closes)) == @closes.has(dimension.name)
+    }
+}
+
+pub fn read(bytes: [u8]) -> Assembly {
+  claim if succeeds {
+    any file: AssemblyFile {
+      json.means_strictly(json.unmarked(bytes), file) and file.describes(result)
+    }
+  }
+
+  file = json.decode_strict<AssemblyFile>(bytes) catch e { fail unreadable(bytes, e) }
+  assembly_of(file)
+}
+
+// The decoder only gives a position, such as gaps[2], so this adds the name that's there.
+fn unreadable(bytes: [u8], error: json.Error) -> InvalidStack {
+  unnamed = InvalidStack { message: "{error}" }
+  (list, some(rest)) = error.path.cut('[') else return unnamed
+  kind = match list {
+    "gaps" => "gap"
+    "dimensions" => "dimension"
+    else => return unnamed
+  }
+
+  document = json.parse(bytes) catch _ { return unnamed }
+  entry = document.at(list).item(rest.cut(']').0.to_int() else return unnamed)
+  name = entry.at("name").as_text() else return unnamed
+  if kind == "dimension" and entry.get("effect") is not none {
+    return invalid(kind, name, "can't have an effect in a file with gaps")
+  }
+
+  invalid(kind, name, "can't be read: {error}")
+}
+
+fn assembly_of(file: AssemblyFile) -> Assembly {
+  claim if succeeds { file.describes(result) }
+
+  dimensions = stack_file.dimensions_of(file.processes, file.dimensions)
+  var names = Set<Text>(), listed = List<Gap>()
+  for entry in file.gaps {
+    if not names.add(stack_file.as_seen(entry.name)) {
+      fail invalid("gap", entry.name, "is listed twice")
+    }
+
+    listed.push(read_gap(entry, dimensions, file.target_yield))
+  }
+
+  gaps = Gaps.of(listed) else fail InvalidStack { message: "the list of gaps is empty" }
+  for at, dimension in dimensions {
+    if not gaps.any(gap => gap.effects.has(at)) {
+      fail invalid("dimension", dimension.name, "is in no gap")
+    }
+  }
+
+  Assembly { name: file.name, unit: file.unit, dimensions, gaps }
+}
+
+fn read_gap(entry: GapEntry, dimensions: [Dimension], fallback: Target?) -> Gap {
+  claim if succeeds { entry.describes(result, dimensions, fallback) }
+
+  target = (entry.target_yield else fallback)
+    else fail invalid("gap", entry.name, "has no target_yield, and neither has the file")
+  effects = read_effects(entry, dimensions)
+  if effects.is_empty() { fail invalid("gap", entry.name, "has no dimensions") }
+
+  Gap { name: entry.name, clearance: entry.clearance, target, effects }
+}
+
+fn read_effects(entry: GapEntry, dimensions: [Dimension]) -> Effects {
+  claim if succeeds { entry.has_effects(result, dimensions) }
+
+  var sides = Map<Text, stack.Effect>()
+  for i, name in entry.opens + entry.closes {
+    if not dimensions.any(dimension => dimension.name == name) {
+      fail invalid("gap", entry.name, "names the unknown dimension {json.quote(name)}")
+    }
+
+    if sides.has(name) {
+      fail invalid("gap", entry.name, "names the dimension {json.quote(name)} twice")
+    }
+
+    sides[name] = if i < entry.opens.size { :opens } else { :closes }
+  }
+
+  var effects: Effects = Map()
+  for at, dimension in dimensions {
+    if sides.get(dimension.name) is some(effect) { effects[at] = effect }
+  }
+
+  effects
+}
