@@ -1,7 +1,7 @@
 // Short ways for tests to write a stack.
 import ./dimension { Dimension, Offer, Offers, Price, Process, Purchase }
 import ./lengths { Extent }
-import ./plan { Plan }
+import ./plan { Cap, Plan }
 import ./stack { Clearance, Gap, Target }
 
 // A dimension with a process for each cost and sigma. They're named "0", "1" and so on.
@@ -30,6 +30,11 @@ pub fn gap_of(
   target: Target = 99.73,
 ) -> Gap {
   Gap { name: "test", clearance, target, effects: Map.of(members, at => (at, stack.Effect.opens)) }
+}
+
+// Holds the dimensions at these positions to this sigma between them.
+pub fn cap_on(members: [Int], sigma: Extent) -> Cap {
+  Cap { gap: gap_of(members), most: lengths.variance_of(sigma) }
 }
 
 // The plan's processes, with a dash for each purchased part, as in "1 - 0".

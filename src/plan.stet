@@ -1,6 +1,7 @@
 // A choice of callout for every dimension, with the totals that follow from it.
 import ./dimension { Callout, Dimension, Money }
 import ./lengths { Variance }
+import ./stack { Gap }
 
 pub type Plan {
   pub readonly callouts: List<Callout>,
@@ -16,6 +17,20 @@ pub spec fn total_variance(callouts: [Callout]) -> Int {
   callouts.sum(callout => callout.sigma.units * callout.sigma.units)
 }
 
+// What the dimensions that are in this gap add up to.
+pub spec fn gap_variance(gap: Gap, callouts: [Callout]) -> Int {
+  range_list(0, callouts.size).sum(at => {
+    if gap.effects.has(at) { callouts[at].sigma.units * callouts[at].sigma.units } else { 0 }
+  })
+}
+
+// The most variance that a gap may have.
+pub data Cap { gap: Gap, most: Variance }
+
+pub spec fn is_within_caps(caps: [Cap], callouts: [Callout]) -> Bool {
+  every cap in caps { gap_variance(cap.gap, callouts) <= cap.most }
+}
+
 // Each dimension gets one of its own callouts.
 pub spec fn is_choice_for(dimensions: [Dimension], callouts: [Callout]) -> Bool {
   callouts.size == dimensions.size
@@ -28,6 +43,23 @@ pub fn Plan.new(take callouts: List<Callout>) -> Plan {
   cost: Money = callouts.sum(callout => Money(callout.cost))
   variance: Variance = callouts.sum(callout => callout.variance())
   Plan { callouts, cost, variance }
+}
+
+pub fn Plan.variance_in(self, gap: Gap) -> Variance {
+  claim result == gap_variance(gap, @callouts)
+
+  var total: Variance = 0
+  for at, callout in @callouts {
+    if gap.effects.has(at) { total += callout.variance() }
+  }
+
+  total
+}
+
+pub fn Plan.is_within(self, caps: [Cap]) -> Bool {
+  claim result == is_within_caps(caps, @callouts)
+
+  caps.all(cap => @variance_in(cap.gap) <= cap.most)
 }
 
 pub fn Plan.change(edit self, at: Size, take callout: Callout) {

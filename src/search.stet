@@ -7,9 +7,9 @@ import ./stack { Margins }
 import ./yields
 
 // Giving the dimension `at` its callout number `to`, and how much that adds to the plan's totals.
-data Move { at: Size, to: Size, cost: Money, variance: i128 }
+pub data Move { at: Size, to: Size, cost: Money, variance: i128 }
 
-spec fn is_accurate(dimensions: [Dimension], plan: Plan, move: Move) -> Bool {
+pub spec fn is_accurate(dimensions: [Dimension], plan: Plan, move: Move) -> Bool {
   if move.at >= min(dimensions.size, plan.callouts.size) { return false }
   current = plan.callouts[move.at]
   next = dimensions[move.at].callouts.get(move.to) else return false
@@ -18,7 +18,7 @@ spec fn is_accurate(dimensions: [Dimension], plan: Plan, move: Move) -> Bool {
       == next.sigma.units * next.sigma.units - current.sigma.units * current.sigma.units
 }
 
-fn moves_from(dimensions: [Dimension], plan: Plan) -> List<Move> {
+pub fn moves_from(dimensions: [Dimension], plan: Plan) -> List<Move> {
   claim every move in result { is_accurate(dimensions, plan, move) }
 
   var moves = List<Move>()
@@ -33,7 +33,7 @@ fn moves_from(dimensions: [Dimension], plan: Plan) -> List<Move> {
   moves
 }
 
-fn apply(dimensions: [Dimension], edit plan: Plan, move: Move) {
+pub fn apply(dimensions: [Dimension], edit plan: Plan, move: Move) {
   claim if is_choice_for(dimensions, (old plan).callouts) {
     is_choice_for(dimensions, plan.callouts)
   }
