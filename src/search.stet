@@ -95,7 +95,7 @@ pub fn swap_for_cheaper(dimensions: [Dimension], start: Plan, budget: Variance) 
 }
 
 // A cheaper process for one dimension, and perhaps a tighter one elsewhere to make up for it.
-data Swap { saving: Move, offset: Move? }
+pub data Swap { saving: Move, offset: Move? }
 
 spec fn is_saving(dimensions: [Dimension], plan: Plan, budget: Variance, swap: Swap) -> Bool {
   saving = swap.saving
