@@ -1,0 +1,160 @@
+// The least that a plan for several gaps could cost. Each dimension's cost is shared out among its
+// gaps, and each gap then picks the processes that suit it alone. A real plan has to suit them all
+// at once, so it can't cost less than their charges add up to, however the costs were shared.
+import ./dimension { Callout, Dimension, Money }
+import ./frontier { Frontier }
+import ./lengths { Variance }
+import ./plan { Cap, gap_variance, is_choice_for, is_within_caps, total_cost }
+import ./prices { Prices }
+
+const whole = 1_000_000_000  // Shares are in billionths, so charges are in billionths of a cent.
+
+// Each gap's share of one dimension's cost.
+type Shares = List<Size>
+
+pub type LowerBound {
+  shares: List<Shares>,
+  frontiers: List<List<Frozen<Frontier>>>,  // By gap, and then by how many dimensions are covered.
+}
+
+// What gap number `g` is charged for these callouts.
+spec fn charge(shares: [Shares], g: Int, callouts: [Callout]) -> Int {
+  range_list(0, callouts.size).sum(at => share_of(shares, at, g) * callouts[at].cost.units)
+}
+
+spec fn share_of(shares: [Shares], at: Int, g: Int) -> Int {
+  if 0 <= at < shares.size and 0 <= g < shares[at].size { shares[at][g] } else { 0 }
+}
+
+// The frontier for the first `done` dimensions hasn't lost any plan that's within this gap's cap.
+spec fn covers_rivals(
+  frontier: Frontier,
+  dimensions: [Dimension],
+  done: Int,
+  cap: Cap,
+  shares: [Shares],
+  g: Int,
+) -> Bool {
+  0 <= done <= dimensions.size and every rival: List<Callout> {
+    if is_choice_for(dimensions, rival) and gap_variance(cap.gap, rival[..done]) <= cap.most {
+      frontier.covers(charge(shares, g, rival[..done]), gap_variance(cap.gap, rival[..done]))
+    }
+  }
+}
+
+// No cost is charged more than once.
+spec fn are_fair(shares: [Shares], gaps: Int) -> Bool {
+  every split in shares { split.size == gaps and split.sum() <= whole }
+}
+
+pub spec fn LowerBound.is_for(self, dimensions: [Dimension], caps: [Cap]) -> Bool {
+  @shares.size == dimensions.size
+    and are_fair(@shares, caps.size)
+    and @frontiers.size == caps.size
+    and every g, frontiers in @frontiers {
+      frontiers.size == dimensions.size + 1 and every done, frontier in frontiers {
+        covers_rivals(frontier.value, dimensions, done, caps[g], @shares, g)
+      }
+    }
+}
+
+// Each partial plan that's weighed comes out of `allowance`. Returns none if that's too small.
+pub fn LowerBound.build(
+  dimensions: [Dimension],
+  caps: [Cap],
+  prices: Prices,
+  edit allowance: Size,
+) -> LowerBound? {
+  claim if result is some(bound) { bound.is_for(dimensions, caps) }
+  claim allowance <= old allowance
+
+  shares = List.filled_by(dimensions.size, at => shares_for(caps, at, prices))
+  var frontiers = List<List<Frozen<Frontier>>>()
+  for g, cap in caps {
+    frontiers.push(try frontiers_for(dimensions, cap, shares, g, edit allowance))
+  }
+
+  LowerBound { shares, frontiers }
+}
+
+// A gap pays in proportion to its price, which makes the bound at least as high as the cost of the
+// best plan that could blend processes.
+fn shares_for(caps: [Cap], at: Int, estimate: Prices) -> Shares {
+  claim result.size == caps.size and result.sum() <= whole
+
+  total = estimate.total(prices.gaps_with(caps, at))
+  var shares = List<Size>(), left: Size = whole
+  for g, cap in caps {
+    fraction = if cap.gap.effects.has(at) { estimate.by_gap[g] / total } else { 0.0 }
+    share = (fraction * F64(whole)).to_int_clamped(0, left)
+    shares.push(share)
+    left -= share
+  }
+
+  shares
+}
+
+fn frontiers_for(
+  dimensions: [Dimension],
+  cap: Cap,
+  shares: [Shares],
+  g: Int,
+  edit allowance: Size,
+) -> List<Frozen<Frontier>>? {
+  claim if result is some(frontiers) {
+    frontiers.size == dimensions.size + 1 and every done, frontier in frontiers {
+      covers_rivals(frontier.value, dimensions, done, cap, shares, g)
+    }
+  }
+
+  claim allowance <= old allowance
+
+  var latest = Frozen.of(Frontier.start())
+  var frontiers: List<Frozen<Frontier>> = [latest]
+  for at, dimension in dimensions {
+    if cap.gap.effects.has(at) {
+      allowance = try Size.of(allowance - latest.size() * dimension.callouts.size)
+      latest = Frozen.of(latest.extended(dimension.callouts, shares[at][g], cap.most))
+    }
+
+    frontiers.push(latest)
+  }
+
+  frontiers
+}
+
+// Each gap's variance from these callouts is within its room.
+pub spec fn fits_rooms(caps: [Cap], rooms: [Variance], callouts: [Callout]) -> Bool {
+  rooms.size == caps.size and every g, cap in caps { gap_variance(cap.gap, callouts) <= rooms[g] }
+}
+
+// The least that the first `count` dimensions could cost, if each gap has this much room for their
+// variance. Returns none if they can't fit.
+pub fn LowerBound.least_cost(self, count: Size, rooms: [Variance]) -> Money? {
+  claim every dimensions: List<Dimension> {
+    every caps: List<Cap> {
+      if @is_for(dimensions, caps) { is_never_undercut(dimensions, caps, count, rooms, result) }
+    }
+  }
+
+  var total: i128 = 0
+  for g, room in rooms { total += try @frontiers[g][count].least_charge(room) }
+  Money.units(Int((total + whole - 1) / whole))
+}
+
+pub spec fn is_never_undercut(
+  dimensions: [Dimension],
+  caps: [Cap],
+  count: Int,
+  rooms: [Variance],
+  cost: Money?,
+) -> Bool {
+  every rival: List<Callout> {
+    if is_choice_for(dimensions, rival)
+        and is_within_caps(caps, rival)
+        and 0 <= count <= rival.size
+        and fits_rooms(caps, rooms, rival[..count]) {
+      cost is some(least) and least.units <= total_cost(rival[..count])
+    }
+  }
+}

@@ -1,0 +1,37 @@
+import ./examples { cap_on, made }
+import ./lengths { variance_of }
+
+fn tightened_for(cost: dimension.Price) -> Dimension { made([(1, 0.04), (1 + cost, 0.01)]) }
+
+// Two gaps that share their middle dimension, and each need one of their two to be tightened.
+fn bound_at(by_gap: [F64], edit allowance: Size) -> LowerBound? {
+  dimensions = [tightened_for(2), tightened_for(3), tightened_for(2)]
+  caps = [cap_on([0, 1], 0.05), cap_on([1, 2], 0.05)]
+  LowerBound.build(dimensions, caps, Prices { by_gap: copy by_gap }, edit allowance)
+}
+
+fn least(by_gap: [F64], count: Size, rooms: [Variance]) -> Money? {
+  var allowance: Size = 100
+  bound = bound_at(by_gap, edit allowance) else panic("the allowance is ample")
+  bound.least_cost(count, rooms)
+}
+
+test "good prices give the cheapest plan's cost, and poor ones give less" {
+  rooms = [variance_of(0.05), variance_of(0.05)]
+  expect least([1.0, 1.0], 3, rooms) == 6
+  expect least([1.0, 2.0], 3, rooms) == 6
+  expect least([1.0, 1e-40], 3, rooms) == 5
+}
+
+test "the bound is for the first few dimensions, in the room that's left" {
+  expect least([1.0, 1.0], 0, [0, 0]) == 0
+  expect least([1.0, 1.0], 1, [variance_of(0.04), 0]) == 1
+  expect least([1.0, 1.0], 1, [variance_of(0.04) - 1, 0]) == 3
+  expect least([1.0, 1.0], 2, [variance_of(0.05), variance_of(0.01) - 1]) is none
+}
+
+test "the partial plans of every gap come out of one allowance" {
+  var enough: Size = 12, too_few: Size = 11
+  expect bound_at([1.0, 1.0], edit enough) is not none and enough == 0
+  expect bound_at([1.0, 1.0], edit too_few) is none
+}
