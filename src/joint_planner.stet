@@ -1,0 +1,235 @@
+// Takes an assembly to one plan for all its gaps, and says what's known about that plan.
+import ./dimension { Callout, Dimension, is_permitted }
+import ./joint_exhaustive { is_least_cost }
+import ./lengths { Variance }
+import ./plan { Cap, Plan, gap_variance, is_choice_for, is_within_caps }
+import ./prices { Prices }
+import ./reference { clearly_misses, may_meet, spread_never_helps }
+import ./stack { Assembly, Gap }
+import ./yields { Budget, YieldError, Yields }
+import ./joint_search
+
+pub data Outcome { plan: Plan, verdict: Verdict, gaps: List<GapOutcome> }
+
+pub type Verdict =
+  | cheapest
+  | not_proved_cheapest  // The search stopped at its limit.
+  | close_rival          // Floats can't settle whether a cheaper plan meets every target.
+  | out_of_reach         // Some gap is, and the plan is the tightest.
+  | too_close_to_call    // The same, but no gap is out of reach.
+
+pub data GapOutcome { variance: Variance, yields: Yields, standing: Standing }
+
+// The culprit is the position of the dimension that varies most in the gap, with all at their best.
+pub type Standing = met | out_of_reach(culprit: Size) | too_close_to_call(culprit: Size)
+
+// Even at its best, this dimension of the gap varies as much as any other in it does at its best.
+spec fn is_most_responsible(dimensions: [Dimension], gap: Gap, culprit: Size) -> Bool {
+  culprit < dimensions.size
+    and gap.effects.has(culprit)
+    and every best in dimensions[culprit].callouts {
+      every at, other in dimensions {
+        if gap.effects.has(at) {
+          any callout in other.callouts { callout.sigma <= best.sigma }
+        }
+      }
+    }
+}
+
+// `proof_limit` is how many partial plans may be weighed in proving one cheapest, in all.
+pub fn plan_for(assembly: Assembly, proof_limit: Size) -> Outcome {
+  // Each dimension gets one process. Every machine can hold its tolerance, and every purchased part
+  // is left as it is.
+  claim if succeeds {
+    result.plan.callouts.size == assembly.dimensions.size
+      and every i, dimension in assembly.dimensions {
+        is_permitted(dimension.source, result.plan.callouts[i])
+      }
+  }
+
+  // Nothing is machined to ±0, and only a part that's sold at ±0 adds nothing to a variance.
+  claim if succeeds {
+    every i, dimension in assembly.dimensions {
+      callout = result.plan.callouts[i]
+      match dimension.source {
+        :made(_) => callout.plus > 0 and callout.minus > 0 and callout.sigma > 0
+        :purchased(part) => callout.sigma > 0 or (part.plus == 0 and part.minus == 0)
+      }
+    }
+  }
+
+  // Each gap's yields are those of its own dimensions, in that one plan.
+  claim if succeeds {
+    result.gaps.size == assembly.gaps.size and every g, gap in assembly.gaps {
+      own = result.gaps[g]
+      own.variance == gap_variance(gap, result.plan.callouts)
+        and own.yields.are_for(gap.margins(assembly.dimensions), own.variance)
+        and (own.yields.normal >= gap.target) == (own.standing is :met)
+    }
+  }
+
+  // It's only called a plan if every gap meets its own target.
+  claim if succeeds and result.verdict is :cheapest | :not_proved_cheapest | :close_rival {
+    every g, gap in assembly.gaps {
+      result.gaps[g].standing is :met
+        and not clearly_misses(
+          gap.margins(assembly.dimensions),
+          result.gaps[g].variance,
+          gap.target,
+        )
+    }
+  }
+
+  claim if succeeds {
+    (result.verdict is :out_of_reach) == result.gaps.any(own => own.standing is :out_of_reach(_))
+  }
+
+  claim if succeeds and result.verdict is :too_close_to_call {
+    any own in result.gaps { own.standing is :too_close_to_call(_) }
+  }
+
+  claim if succeeds {
+    every g, gap in assembly.gaps {
+      if result.gaps[g].standing is :out_of_reach(culprit) | :too_close_to_call(culprit) {
+        is_most_responsible(assembly.dimensions, gap, culprit)
+      }
+    }
+  }
+
+  // These two go by the targets themselves, so they hold only if the budgets are right.
+  claim if succeeds and result.verdict is :cheapest {
+    every rival: Plan {
+      if is_choice_for(assembly.dimensions, rival.callouts)
+          and (every gap in assembly.gaps {
+            margins = gap.margins(assembly.dimensions)
+            spread_never_helps(margins) and may_meet(margins, rival.variance_in(gap), gap.target)
+          }) {
+        result.plan.cost <= rival.cost
+      }
+    }
+  }
+
+  claim if succeeds {
+    every g, gap in assembly.gaps {
+      margins = gap.margins(assembly.dimensions)
+      if result.gaps[g].standing is :out_of_reach(_) and spread_never_helps(margins) {
+        every rival: Plan {
+          if is_choice_for(assembly.dimensions, rival.callouts) {
+            not may_meet(margins, rival.variance_in(gap), gap.target)
+          }
+        }
+      }
+    }
+  }
+
+  (dimensions, gaps) = (assembly.dimensions, assembly.gaps)
+  budgets = gaps.map(gap => yields.variance_budget(gap.margins(dimensions), gap.target))
+  tightest = Plan.tightest(dimensions)
+  standings = List.filled_by(gaps.size, g => standing_of(gaps[g], budgets[g], tightest))
+  (plan, verdict) = if standings.any(standing => standing is :out_of_reach(_)) {
+    (tightest, Verdict.out_of_reach)
+  } else if standings.any(standing => standing is :too_close_to_call(_)) {
+    (tightest, Verdict.too_close_to_call)
+  } else {
+    search(
+      dimensions,
+      gaps,
+      budgets.map(budget => budget else panic("each gap can be met")),
+      proof_limit,
+    )
+  }
+
+  var outcomes = List<GapOutcome>()
+  for g, gap in gaps {
+    outcomes.push(confirmed(gap, dimensions, plan, standings[g]))
+  }
+
+  Outcome { plan, verdict, gaps: outcomes }
+}
+
+// The tightest plan is the best for every gap at once, so it alone settles what can be reached.
+fn standing_of(gap: Gap, budget: Budget?, tightest: Plan) -> Standing {
+  variance = tightest.variance_in(gap)
+  if budget is some(most) and variance <= most.meets { return :met }
+
+  culprit = widest_in(gap, tightest.callouts)
+  if budget is some(most) and variance <= most.may_meet { return :too_close_to_call(culprit) }
+  :out_of_reach(culprit)
+}
+
+// The position of the gap's dimension that varies most, or of the first if there's a tie.
+fn widest_in(gap: Gap, callouts: [Callout]) -> Size {
+  claim result < callouts.size and gap.effects.has(result)
+  claim every at, callout in callouts {
+    if gap.effects.has(at) { callout.sigma <= callouts[result].sigma }
+  }
+
+  var widest: Size? = none
+  for at, callout in callouts {
+    is_widest = if widest is some(other) { callout.sigma > callouts[other].sigma } else { true }
+    if is_widest and gap.effects.has(at) { widest = at }
+  }
+
+  widest else panic("a gap has a dimension")
+}
+
+// The tightest plan has to be within every budget.
+fn search(
+  dimensions: [Dimension],
+  gaps: [Gap],
+  budgets: [Budget],
+  proof_limit: Size,
+) -> (Plan, Verdict) {
+  proved require budgets.size == gaps.size
+  claim is_choice_for(dimensions, result.0.callouts)
+  claim result.1 is :cheapest | :not_proved_cheapest | :close_rival
+  claim if result.1 is :cheapest {
+    every rival: List<Callout> {
+      if is_choice_for(dimensions, rival)
+          and (every g, gap in gaps { gap_variance(gap, rival) <= budgets[g].may_meet }) {
+        plan.total_cost(rival) >= result.0.cost.units
+      }
+    }
+  }
+
+  // A plan is said to have a close rival only if a cheaper one is within the doubtful budgets.
+  claim if result.1 is :close_rival {
+    any rival: Plan {
+      is_choice_for(dimensions, rival.callouts)
+        and rival.cost < result.0.cost
+        and every g, gap in gaps { gap_variance(gap, rival.callouts) <= budgets[g].may_meet }
+    }
+  }
+
+  certain = List.filled_by(gaps.size, g => Cap { gap: gaps[g], most: budgets[g].meets })
+  possible = List.filled_by(gaps.size, g => Cap { gap: gaps[g], most: budgets[g].may_meet })
+  prices = Prices.estimate(dimensions, certain)
+  tightened = joint_search.tighten(dimensions, certain, prices)
+  swapped = joint_search.swap_for_cheaper(dimensions, certain, tightened)
+
+  var allowance = proof_limit
+  best = joint_exhaustive.cheapest(dimensions, possible, prices, swapped, edit allowance)
+  if best.plan.is_within(certain) {
+    return (best.plan, if best.is_cheapest { :cheapest } else { :not_proved_cheapest })
+  }
+
+  // That plan is too close to call, which doesn't matter if a certain one costs the same.
+  runner_up = joint_exhaustive.cheapest(dimensions, certain, prices, swapped, edit allowance)
+  if best.is_cheapest and runner_up.plan.cost <= best.plan.cost {
+    return (runner_up.plan, :cheapest)
+  }
+
+  (
+    runner_up.plan,
+    if best.is_cheapest and runner_up.is_cheapest { :close_rival } else { :not_proved_cheapest },
+  )
+}
+
+// The searches went by the budgets alone, so ask about the plan itself before promising anything.
+fn confirmed(gap: Gap, dimensions: [Dimension], plan: Plan, standing: Standing) -> GapOutcome {
+  variance = plan.variance_in(gap)
+  figures = yields.at(gap.margins(dimensions), variance)
+  if (figures.normal >= gap.target) != (standing is :met) { fail YieldError.inconsistent }
+
+  GapOutcome { variance, yields: figures, standing }
+}

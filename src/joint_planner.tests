@@ -1,0 +1,133 @@
+import ./bell_curve { BellCurve }
+import ./dimension { Price }
+import ./examples { gap_of, made, processes, purchased }
+import ./lengths { Extent, Offset }
+import ./stack { Clearance, Dimensions, Gaps, Target }
+
+const ample = 1_000_000
+
+fn assembly_of(dimensions: [Dimension], gaps: [Gap]) -> Assembly {
+  Assembly {
+    name: "test",
+    unit: "mm",
+    dimensions: Dimensions.of(copy dimensions) else panic("a test lists a dimension"),
+    gaps: Gaps.of(copy gaps) else panic("a test lists a gap"),
+  }
+}
+
+// The examples' nominals are all 0, so the gap averages 0.
+fn centered(members: [Int], margin: Offset, target: Target = 99.73) -> Gap {
+  gap_of(members, Clearance { min: -margin, max: margin }, target)
+}
+
+fn standings(outcome: Outcome) -> List<Standing> { outcome.gaps.map(gap => gap.standing) }
+
+// Alone, each gap would tighten its own dimension for 2. Tightening the shared one costs 3.
+fn chain() -> Assembly {
+  own = made([(1, 0.04), (3, 0.01)])
+  assembly_of(
+    [own, made([(1, 0.04), (4, 0.01)]), own],
+    [centered([0, 1], 0.15), centered([1, 2], 0.15)],
+  )
+}
+
+test "a shared dimension is paid for once" {
+  outcome = plan_for(chain(), ample)
+  expect processes(outcome.plan) == "0 1 0" and outcome.plan.cost == 6
+  expect outcome.verdict == :cheapest and standings(outcome) == [:met, :met]
+}
+
+test "a plan isn't called cheapest if the proof was cut short" {
+  outcome = plan_for(chain(), each(0, 11))
+  expect outcome.verdict == :not_proved_cheapest and standings(outcome) == [:met, :met]
+}
+
+test "each gap has its own target" {
+  part = made([(1, 0.05), (2, 0.01)])
+  gaps = [centered([0], 0.1, 95), centered([1], 0.1, 96)]
+  expect processes(plan_for(assembly_of([part, part], gaps), ample).plan) == "0 1"
+}
+
+test "each gap that's out of reach blames the first of its own dimensions that varies most" {
+  dimensions = [
+    made([(1, 0.5), (2, 0.01)]),
+    purchased(1, 0.04),
+    purchased(1, 0.09),
+    made([(1, 0.04)]),
+  ]
+  gaps = [centered([3, 1, 0], 0.1), centered([0], 9), centered([1, 2], 0.1)]
+  outcome = plan_for(assembly_of(dimensions, gaps), ample)
+  expect outcome.verdict == :out_of_reach and processes(outcome.plan) == "1 - - 0"
+  expect standings(outcome) == [:out_of_reach(1), :met, :out_of_reach(2)]
+}
+
+// With a sigma of 0.018521 for the first dimension, the first gap's yield is 99.9999000000000004%,
+// as worked out to 70 digits. That meets its target, but in floats it falls just short.
+fn knife_edge(menu: [(Price, Extent)], last: Dimension, second: Gap) -> Assembly {
+  sigmas: List<Extent> = [0.000121, 0.000015, 0.000002, 0.000001]
+  dimensions = [made(menu)] + sigmas.map(sigma => purchased(0, sigma)) + [last]
+  assembly_of(dimensions, [centered([0, 1, 2, 3, 4], 0.0906, 99.9999), second])
+}
+
+// The second gap needs the first dimension or the last to be tightened, and the last costs this.
+fn close_rival_at(price: Price) -> Assembly {
+  last = made([(0, 0.018), (price, 0.001)])
+  knife_edge([(0, 0.018521), (9, 0.001)], last, centered([0, 5], 0.06))
+}
+
+test "a plan isn't called cheapest if a cheaper one only just meets a target" {
+  outcome = plan_for(close_rival_at(8.99), ample)
+  expect outcome.plan.cost == 9 and outcome.verdict == :close_rival
+}
+
+test "a rival that's too close to call doesn't matter unless it's cheaper" {
+  outcome = plan_for(close_rival_at(each(9, 9.01)), ample)
+  expect processes(outcome.plan) == "1 - - - - 0" and outcome.verdict == :cheapest
+}
+
+test "one limit covers both the search that finds a close rival and the one after it" {
+  limit = each(0, 23, 24, 47, 48)  // Each search weighs 24 partial plans.
+  outcome = plan_for(close_rival_at(1), limit)
+  expect outcome.verdict == if limit < 48 { :not_proved_cheapest } else { :close_rival }
+  expect outcome.plan.cost == 9
+}
+
+test "a gap that's too close to call gives the verdict, unless another is out of reach" {
+  close = plan_for(knife_edge([(1, 0.018521)], purchased(0, 0.1), centered([5], 1)), ample)
+  expect close.verdict == :too_close_to_call and standings(close) == [:too_close_to_call(0), :met]
+
+  both = plan_for(knife_edge([(1, 0.018521)], purchased(0, 0.1), centered([5], 0.1)), ample)
+  expect both.verdict == :out_of_reach
+  expect standings(both) == [:too_close_to_call(0), :out_of_reach(5)]
+}
+
+// A Python that's right apart from its answer to one question, which it gets wrong or never gives.
+shared type Faulty { right_answers: Int, is_silent: Bool }
+
+Faulty is BellCurve {
+  fn chances_between(edit self, low: F64, high: F64, sigmas: [F64]) -> BellCurve.chances_between {
+    @right_answers -= 1
+    is_faulty = @right_answers == -1
+    if is_faulty and @is_silent { return :malformed }
+    :ok(sigmas.map(sigma => {
+      scale = sigma * 2.0.sqrt()
+      ((high / scale).erf() - (low / scale).erf()) / 2.0 - if is_faulty { 0.001 } else { 0.0 }
+    }))
+  }
+}
+
+test "Python can go wrong at any question about any gap, and the planner only fails" {
+  with BellCurve = Faulty { right_answers: ample, is_silent: false } {
+    _ = plan_for(chain(), ample)
+  }
+
+  questions = BellCurve.chances_between.calls.size
+  expect questions > 80
+
+  is_silent = each(false, true)
+  for right_answers in 0..questions {
+    with BellCurve = Faulty { right_answers, is_silent } {
+      expect plan_for(chain(), ample) fails YieldError(_)
+    }
+  }
+}
