@@ -140,6 +140,47 @@ pub fn at(margins: Margins, variance: Variance) -> Yields {
   at_each(margins, [variance])[0]
 }
 
+// The share of assemblies that fit in every gap, if no assembly misses in two. Any overlap between
+// the gaps' misfits can only raise that.
+pub fn at_once(by_gap: [Percent]) -> Percent {
+  claim is_worst_case(result, by_gap)
+
+  max(100 - by_gap.sum(yield => 100 - yield), 0)
+}
+
+pub spec fn is_worst_case(overall: Percent, by_gap: [Percent]) -> Bool {
+  overall.units == max(10_000_000 - by_gap.sum(yield => 10_000_000 - yield.units), 0)
+}
+
+// The yield for all gaps at once never promises too much. Take any batch of assemblies, each given
+// as the gaps that it misses in. If each gap's yield holds, at least that share misses in none.
+pub proof fn at_once_holds_for_any_batch(overall: Percent, by_gap: [Percent], batch: [Set<Int>]) {
+  require is_worst_case(overall, by_gap)
+  require every g, yield in by_gap {
+    batch.count(misses => not misses.has(g)) * 10_000_000 >= yield.units * batch.size
+  }
+
+  claim batch.count(misses => fits_first(by_gap.size, misses)) * 10_000_000
+    >= overall.units * batch.size
+
+  misfits_add_up(by_gap, batch)
+}
+
+spec fn fits_first(gaps: Int, misses: Set<Int>) -> Bool {
+  every g in 0..gaps { not misses.has(g) }
+}
+
+proof fn misfits_add_up(by_gap: [Percent], batch: [Set<Int>]) {
+  require every g, yield in by_gap {
+    batch.count(misses => not misses.has(g)) * 10_000_000 >= yield.units * batch.size
+  }
+
+  claim (batch.size - batch.count(misses => fits_first(by_gap.size, misses))) * 10_000_000
+    <= by_gap.sum(yield => 10_000_000 - yield.units) * batch.size
+
+  if by_gap.size > 0 { misfits_add_up(by_gap[..by_gap.size - 1], batch) }
+}
+
 // Yield falls as variance grows. So a plan meets the target if its variance is within `meets`, and
 // misses it if that's beyond `may_meet`. Any that's between them is too close to call.
 pub data Budget { meets: Variance, may_meet: Variance } where meets <= may_meet

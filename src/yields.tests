@@ -93,3 +93,12 @@ test "no yield is made up when Python doesn't answer" {
   BellCurve.chances_between.answer_next(each(:timed_out, :malformed))
   expect figures(margins(0.2, 0.2), 0.1) fails YieldError.no_answer
 }
+
+test at_once {
+  [98.7445]                      => 98.7445
+  [99.77985, 99.89138, 99.91301] => 99.58424
+  [100, 100]                     => 100
+  [50, 50.00001]                 => 0.00001
+  [60, 60, 60]                   => 0
+  [0, 100]                       => 0
+}
