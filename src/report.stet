@@ -4,13 +4,13 @@ import ./dimension { Callout, Dimension }
 import ./lengths { Variance, short }
 import ./plan { Plan }
 import ./planner { Outcome, Progress }
-import ./stack { Percent, Stack }
+import ./stack { Gap, Margins, Percent, Stack, Target }
 import ./yields { Yields }
 
 pub fn report(stack: Stack, outcome: Outcome) -> Text {
   // The sections' own claims say what's in them. This says that they reach the reader as they are.
   claim result
-    == heading(stack)
+    == heading(stack.gap, stack.dimensions, stack.unit)
       + "\n\n"
       + verdict(stack, outcome)
       + "\n\n"
@@ -18,25 +18,25 @@ pub fn report(stack: Stack, outcome: Outcome) -> Text {
       + "\n"
       + totals(outcome)
       + "\n"
-      + bell_curve_note(stack, outcome.yields)
+      + bell_curve_note(stack.gap.target, outcome.yields)
       + "\n"
 
   """
-    {heading(stack)}
+    {heading(stack.gap, stack.dimensions, stack.unit)}
 
     {verdict(stack, outcome)}
 
     {dimension_table(stack, outcome)}
     {totals(outcome)}
-    {bell_curve_note(stack, outcome.yields)}
+    {bell_curve_note(stack.gap.target, outcome.yields)}
 
     """
 }
 
-fn heading(stack: Stack) -> Text {
-  limits = "{short(stack.gap.clearance.min)} to {short(stack.gap.clearance.max)} {stack.unit}"
-  average = "{gap_text(stack.gap.twice_mean(stack.dimensions))} {stack.unit}"
-  "{stack.gap.name}\nClearance {limits}, average gap {average}, target yield {percent(stack.gap.target)}"
+pub fn heading(gap: Gap, dimensions: [Dimension], unit: Str) -> Text {
+  limits = "{short(gap.clearance.min)} to {short(gap.clearance.max)} {unit}"
+  average = "{gap_text(gap.twice_mean(dimensions))} {unit}"
+  "{gap.name}\nClearance {limits}, average gap {average}, target yield {percent(gap.target)}"
 }
 
 fn verdict(stack: Stack, outcome: Outcome) -> Text {
@@ -101,44 +101,57 @@ fn costs_so_far(progress: Progress) -> Text {
 fn shortfall(stack: Stack, outcome: Outcome, culprit: Size) -> Text {
   claim result.ends_with("It isn't a plan to work to.")
 
-  var lines = List<Text>()
+  (name, callout) = (stack.dimensions[culprit].name, outcome.plan.callouts[culprit])
   margins = stack.margins()
-  if margins.nearest() <= 0 {
-    lines.push("The average gap isn't inside the clearance, and no tolerance can mend that.")
-  }
-
-  if outcome.plan.variance > 0 {
-    name = stack.dimensions[culprit].name
-    callout = outcome.plan.callouts[culprit]
-    part = share(callout.variance(), outcome.plan.variance)
-    lines.push("Most responsible for the spread: {name}, with {part} of the variance.")
-    lines.push(match callout.process {
-      some(process) => "Its best process, {process}, is already in use."
-      none => "It's purchased, so only a different part can improve it."
-    })
-  }
-
-  if margins.lower != margins.upper {
-    shift = (margins.upper - margins.lower) / 2
-    change = if shift > 0 { "widen" } else { "narrow" }
-    amount = "{gap_text(shift.abs())} {stack.unit}"
-    lines.push("Changing a nominal size to {change} the gap by {amount} would center it.")
-  }
-
-  lines.push("Below is the tightest that the shop can do. It isn't a plan to work to.")
-  lines.join("\n")
+  blame(margins, name, callout, outcome.plan.variance) + centering(margins, stack.unit) + not_a_plan
 }
 
-const dimension_columns: List<unicode.Align> = [:left, :right, :left, :left, :right, :right]
+pub const not_a_plan = "Below is the tightest that the shop can do. It isn't a plan to work to."
+
+// The lines on why a gap with this variance misses its target. The named dimension varies most.
+pub fn blame(margins: Margins, name: Str, callout: Callout, variance: Variance) -> Text {
+  claim if variance > 0 { result.contains("Most responsible for the spread: {name},") }
+
+  outside = if margins.nearest() > 0 {
+    ""
+  } else {
+    "The average gap isn't inside the clearance, and no tolerance can mend that.\n"
+  }
+
+  if variance == 0 { return outside }
+
+  part = share(callout.variance(), variance)
+  remedy = match callout.process {
+    some(process) => "Its best process, {process}, is already in use."
+    none => "It's purchased, so only a different part can improve it."
+  }
+
+  "{outside}Most responsible for the spread: {name}, with {part} of the variance.\n{remedy}\n"
+}
+
+// The line on how to center a gap, or nothing if it's centered.
+pub fn centering(margins: Margins, unit: Str) -> Text {
+  if margins.lower == margins.upper { return "" }
+
+  shift = (margins.upper - margins.lower) / 2
+  change = if shift > 0 { "widen" } else { "narrow" }
+  "Changing a nominal size to {change} the gap by {gap_text(shift.abs())} {unit} would center it.\n"
+}
+
+pub const dimension_columns: List<unicode.Align> = [:left, :right, :left, :left, :right, :right]
 
 fn dimension_table(stack: Stack, outcome: Outcome) -> Text {
   claim result.starts_with(
     unicode.format_table(dimension_rows(stack, outcome.plan), dimension_columns)
   )
 
-  text = unicode.format_table(dimension_rows(stack, outcome.plan), dimension_columns)
-  if not stack.dimensions.any(has_assumed_sigma) { return text }
-  "{text}* No sigma was given. Both yields below assume a sixth of the tolerance band.\n"
+  unicode.format_table(dimension_rows(stack, outcome.plan), dimension_columns)
+    + footnote(stack.dimensions)
+}
+
+pub fn footnote(dimensions: [Dimension]) -> Text {
+  if not dimensions.any(has_assumed_sigma) { return "" }
+  "* No sigma was given. Both yields below assume a sixth of the tolerance band.\n"
 }
 
 fn dimension_rows(stack: Stack, plan: Plan) -> List<List<Text>> {
@@ -146,17 +159,7 @@ fn dimension_rows(stack: Stack, plan: Plan) -> List<List<Text>> {
   claim result.size == 1 + stack.dimensions.size
   claim result[0] == ["Dimension", "Nominal", "Tolerance", "Process", "Cost", "Variance"]
   claim every i, dimension in stack.dimensions {
-    (row, callout) = (result[1 + i], plan.callouts[i])
-    row.size == 6
-      and row[0] == dimension.name
-      and row[1] == short(dimension.nominal)
-      and row[2] == tolerance(callout)
-      and (if callout.process is some(process) {
-        row[3] == process
-      } else {
-        row[3].starts_with("purchased")
-      })
-      and row[4] == callout.cost.text()
+    result[1 + i].size == 6 and shows(result[1 + i], dimension, plan.callouts[i])
   }
 
   var rows: List<List<Text>> = [
@@ -164,17 +167,36 @@ fn dimension_rows(stack: Stack, plan: Plan) -> List<List<Text>> {
   ]
   for i, dimension in stack.dimensions {
     callout = plan.callouts[i]
-    rows.push([
-      dimension.name,
-      short(dimension.nominal),
-      tolerance(callout),
-      callout.process else if has_assumed_sigma(dimension) { "purchased*" } else { "purchased" },
-      callout.cost.text(),
-      share(callout.variance(), plan.variance),
-    ])
+    rows.push(dimension_cells(dimension, callout) + [share(callout.variance(), plan.variance)])
   }
 
   rows
+}
+
+// The row starts with the dimension's name, nominal, tolerance, process and cost.
+pub spec fn shows(row: [Text], dimension: Dimension, callout: Callout) -> Bool {
+  row.size >= 5
+    and row[0] == dimension.name
+    and row[1] == short(dimension.nominal)
+    and row[2] == tolerance(callout)
+    and (if callout.process is some(process) {
+      row[3] == process
+    } else {
+      row[3].starts_with("purchased")
+    })
+    and row[4] == callout.cost.text()
+}
+
+pub fn dimension_cells(dimension: Dimension, callout: Callout) -> List<Text> {
+  claim result.size == 5 and shows(result, dimension, callout)
+
+  [
+    dimension.name,
+    short(dimension.nominal),
+    tolerance(callout),
+    callout.process else if has_assumed_sigma(dimension) { "purchased*" } else { "purchased" },
+    callout.cost.text(),
+  ]
 }
 
 fn tolerance(callout: Callout) -> Text {
@@ -196,7 +218,7 @@ fn totals(outcome: Outcome) -> Text {
   unicode.format_table(total_rows(outcome), total_columns)
 }
 
-const total_columns: List<unicode.Align> = [:left, :right]
+pub const total_columns: List<unicode.Align> = [:left, :right]
 
 fn total_rows(outcome: Outcome) -> List<List<Text>> {
   claim result.size == 3
@@ -204,34 +226,40 @@ fn total_rows(outcome: Outcome) -> List<List<Text>> {
   claim result[1][..2] == ["Yield on a bell curve", "{outcome.yields.normal}%"]
   claim result[2][..2] == ["Floor for any distribution", "{outcome.yields.floor}%"]
 
-  (normal, floor) = (outcome.yields.normal, outcome.yields.floor)
+  cost: List<List<Text>> = [["Total cost", outcome.plan.cost.text()]]
+  cost + yield_rows(outcome.yields.normal, "about", outcome.yields.floor)
+}
+
+// `hedge` goes before the number of misfits on a bell curve.
+pub fn yield_rows(normal: Percent, hedge: Str, floor: Percent) -> List<List<Text>> {
+  claim result.size == 2 and result[0].size == 3 and result[1].size == 3
+  claim result[0][..2] == ["Yield on a bell curve", "{normal}%"]
+  claim result[1][..2] == ["Floor for any distribution", "{floor}%"]
+
   [
-    ["Total cost", outcome.plan.cost.text()],
-    ["Yield on a bell curve", "{normal}%", "about {misfits(normal)} in a million don't fit"],
+    ["Yield on a bell curve", "{normal}%", "{hedge} {misfits(normal)} in a million don't fit"],
     ["Floor for any distribution", "{floor}%", "at most {misfits(floor)} in a million don't fit"],
   ]
 }
 
-fn bell_curve_note(stack: Stack, yields: Yields) -> Text {
+pub fn bell_curve_note(target: Target, yields: Yields) -> Text {
   claim result.ends_with("is met even without it, if the parts are independent.")
-    == (yields.floor >= stack.gap.target)
+    == (yields.floor >= target)
 
   // The reader is told how much rests on the bell curve, and warned if the target does.
   claim result.starts_with("{yields.normal - yields.floor} points of the yield depend on")
-  claim if yields.floor < stack.gap.target <= yields.normal {
-    result.ends_with("the target isn't assured.")
-  }
+  claim if yields.floor < target <= yields.normal { result.ends_with("the target isn't assured.") }
 
   reliance = "{yields.normal - yields.floor} points of the yield depend on assuming a bell curve."
-  if yields.normal < stack.gap.target { return reliance }
-  if yields.floor < stack.gap.target { return "{reliance}\nWithout it, the target isn't assured." }
+  if yields.normal < target { return reliance }
+  if yields.floor < target { return "{reliance}\nWithout it, the target isn't assured." }
   "{reliance}\nThe target is met even without it, if the parts are independent."
 }
 
 // Rounded up, as the yields are rounded down.
 fn misfits(yield: Percent) -> Text { (100 - yield).units.ceil_div(10).with_commas() }
 
-fn share(part: Variance, total: Variance) -> Text {
+pub fn share(part: Variance, total: Variance) -> Text {
   if total == 0 { "-" } else { "{(100.0 * F64(part) / F64(total)).to_fixed(1)}%" }
 }
 
