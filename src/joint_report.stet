@@ -1,0 +1,193 @@
+// The report on an assembly with gaps. Each gap's figures are worded as a stack's are.
+import unicode
+import ./dimension { Dimension }
+import ./joint_planner { GapOutcome, Outcome, Verdict }
+import ./plan { Plan }
+import ./report as wording { not_a_plan, shows, total_columns, yield_rows }
+import ./stack { Assembly, Gap }
+import ./yields
+
+pub fn report(assembly: Assembly, outcome: Outcome) -> Text {
+  // The sections' own claims say what's in them. This says that they reach the reader as they are.
+  claim result
+    == assembly.name
+      + "\n\n"
+      + verdict(outcome.verdict)
+      + "\n\n"
+      + dimension_table(assembly.dimensions, outcome.plan)
+      + "\nTotal cost  {outcome.plan.cost}\n\n"
+      + gap_sections(assembly, outcome).join("\n\n")
+      + "\n\nAll gaps at once, at worst\n"
+      + unicode.format_table(overall_rows(outcome.gaps), total_columns)
+
+  """
+    {assembly.name}
+
+    {verdict(outcome.verdict)}
+
+    {dimension_table(assembly.dimensions, outcome.plan)}
+    Total cost  {outcome.plan.cost}
+
+    {gap_sections(assembly, outcome).join("\n\n")}
+
+    All gaps at once, at worst
+    {unicode.format_table(overall_rows(outcome.gaps), total_columns)}
+    """
+}
+
+fn verdict(kind: Verdict) -> Text {
+  claim match kind {
+    :cheapest =>
+      result.starts_with("This plan meets every target, and is proved to be the cheapest")
+    :not_proved_cheapest | :close_rival => result.starts_with(
+      "This plan meets every target, but a cheaper one may exist.\n"
+    ) and not result.contains("cheapest")
+    :out_of_reach => result.starts_with("THE TARGET IS OUT OF REACH")
+    :too_close_to_call => result.starts_with("THE TARGET IS TOO CLOSE TO CALL")
+  }
+
+  // A table that misses a target is never left to pass for a plan.
+  claim if kind is :out_of_reach | :too_close_to_call {
+    result.ends_with("It isn't a plan to work to.")
+  }
+
+  match kind {
+    :cheapest => "This plan meets every target, and is proved to be the cheapest that does."
+    :not_proved_cheapest => """
+      This plan meets every target, but a cheaper one may exist.
+      The exhaustive search stopped at its --proof-limit.
+      """
+    :close_rival => """
+      This plan meets every target, but a cheaper one may exist.
+      One that costs less is within a billionth of a point of a target, which is too close to call.
+      """
+    :out_of_reach => """
+      THE TARGET IS OUT OF REACH with these processes and parts.
+      {not_a_plan}
+      """
+    :too_close_to_call => """
+      THE TARGET IS TOO CLOSE TO CALL. The best yield is within a billionth of a point of it.
+      {not_a_plan}
+      """
+  }
+}
+
+fn dimension_table(dimensions: [Dimension], plan: Plan) -> Text {
+  claim result.starts_with(
+    unicode.format_table(dimension_rows(dimensions, plan), wording.dimension_columns)
+  )
+
+  unicode.format_table(dimension_rows(dimensions, plan), wording.dimension_columns)
+    + wording.footnote(dimensions)
+}
+
+fn dimension_rows(dimensions: [Dimension], plan: Plan) -> List<List<Text>> {
+  // Each dimension has one row, which shows its own callout, under the right headings.
+  claim result.size == 1 + dimensions.size
+  claim result[0] == ["Dimension", "Nominal", "Tolerance", "Process", "Cost"]
+  claim every i, dimension in dimensions { shows(result[1 + i], dimension, plan.callouts[i]) }
+
+  var rows: List<List<Text>> = [["Dimension", "Nominal", "Tolerance", "Process", "Cost"]]
+  for i, dimension in dimensions {
+    rows.push(wording.dimension_cells(dimension, plan.callouts[i]))
+  }
+
+  rows
+}
+
+fn gap_sections(assembly: Assembly, outcome: Outcome) -> List<Text> {
+  // Each gap has one section, in order, which ends with that gap's own yields.
+  claim result.size == assembly.gaps.size
+    and every g, gap in assembly.gaps { result[g].ends_with(gap_yields(gap, outcome.gaps[g])) }
+
+  var sections = List<Text>()
+  for g, gap in assembly.gaps {
+    own = outcome.gaps[g]
+    sections.push("""
+      Gap {g + 1} of {assembly.gaps.size}: {wording.heading(gap, assembly.dimensions, assembly.unit)}
+
+      {shortfall(assembly, gap, outcome.plan, own)}{effect_table(assembly, gap, outcome.plan, own)}
+      {gap_yields(gap, own)}
+      """)
+  }
+
+  sections
+}
+
+// The paragraph on a gap that misses its target, or nothing if it meets it.
+fn shortfall(assembly: Assembly, gap: Gap, plan: Plan, own: GapOutcome) -> Text {
+  claim match own.standing {
+    :met => result == ""
+    :out_of_reach(_) => result.starts_with("THIS GAP'S TARGET IS OUT OF REACH.")
+    :too_close_to_call(_) => result.starts_with("THIS GAP'S TARGET IS TOO CLOSE TO CALL.")
+  }
+
+  claim if own.standing is :out_of_reach(culprit) | :too_close_to_call(culprit)
+      and own.variance > 0 {
+    result.contains("Most responsible for the spread: {assembly.dimensions[culprit].name},")
+  }
+
+  (headline, culprit) = match own.standing {
+    :met => return ""
+    :out_of_reach(at) => ("THIS GAP'S TARGET IS OUT OF REACH.", at)
+    :too_close_to_call(at) => ("THIS GAP'S TARGET IS TOO CLOSE TO CALL.", at)
+  }
+
+  margins = gap.margins(assembly.dimensions)
+  blame =
+    wording.blame(margins, assembly.dimensions[culprit].name, plan.callouts[culprit], own.variance)
+  centering = wording.centering(margins, assembly.unit)
+  resizable = if centering.is_empty() { "" } else { free_to_resize(assembly, gap) }
+  "{headline}\n{blame}{centering}{resizable}\n"
+}
+
+fn free_to_resize(assembly: Assembly, gap: Gap) -> Text {
+  var names = List<Text>()
+  for at, dimension in assembly.dimensions {
+    is_own = gap.effects.has(at) and assembly.gaps.count(each => each.effects.has(at)) == 1
+    if is_own and dimension.source is :made(_) { names.push(dimension.name) }
+  }
+
+  listed = if names.is_empty() { "none" } else { names.join(", ") }
+  "Machined dimensions that are in no other gap: {listed}.\n"
+}
+
+fn effect_table(assembly: Assembly, gap: Gap, plan: Plan, own: GapOutcome) -> Text {
+  var rows: List<List<Text>> = [["Dimension", "Effect", "Variance"]]
+  for at, dimension in assembly.dimensions {
+    effect = gap.effects.get(at) else continue
+    rows.push([
+      dimension.name,
+      effect.name,
+      wording.share(plan.callouts[at].variance(), own.variance),
+    ])
+  }
+
+  unicode.format_table(rows, [:left, :left, :right])
+}
+
+fn gap_yields(gap: Gap, own: GapOutcome) -> Text {
+  claim result
+    == unicode.format_table(yield_rows(own.yields.normal, "about", own.yields.floor), total_columns)
+      + "\n"
+      + wording.bell_curve_note(gap.target, own.yields)
+
+  rows = yield_rows(own.yields.normal, "about", own.yields.floor)
+  "{unicode.format_table(rows, total_columns)}\n{wording.bell_curve_note(gap.target, own.yields)}"
+}
+
+fn overall_rows(gaps: [GapOutcome]) -> List<List<Text>> {
+  // Each figure is the worst case of the gaps' own, and the bell curve's isn't below the floor.
+  claim any normal: stack.Percent {
+    any floor: stack.Percent {
+      yields.is_worst_case(normal, gaps.map(own => own.yields.normal))
+        and yields.is_worst_case(floor, gaps.map(own => own.yields.floor))
+        and floor <= normal
+        and result == yield_rows(normal, "at most", floor)
+    }
+  }
+
+  normal = yields.at_once(gaps.map(own => own.yields.normal))
+  floor = yields.at_once(gaps.map(own => own.yields.floor))
+  yield_rows(normal, "at most", floor)
+}
