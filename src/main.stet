@@ -4,9 +4,13 @@
 import cli
 import io
 import system
+import ./assembly_file
+import ./joint_planner
+import ./joint_report
 import ./planner
 import ./report
-import ./stack_file
+import ./stack_file { InvalidStack }
+import ./yields { YieldError }
 
 // Finds an inexpensive set of tolerances that lets an assembly fit.
 data Options {
@@ -25,10 +29,10 @@ fn complain(exit_code: u8, message: Str) -> u8 {
   io.report(exit_code, "tolplan: {system.unquoted_line(message)}")
 }
 
-// The only report that's printed is the one on the planner's outcome, for the stack that was read.
+// The only report that's printed is the one on the planner's outcome, for the file that was read.
 claim before io.write_stdout(text) {
   any io.Reader.read_all(_) returned bytes {
-    any stack_file.read(source) returned stack {
+    (any stack_file.read(source) returned stack {
       any planner.plan_for(planned, _) returned outcome {
         any report.report(described, shown) returned written {
           source == bytes
@@ -38,7 +42,18 @@ claim before io.write_stdout(text) {
             and text == written.bytes
         }
       }
-    }
+    })
+      or any assembly_file.read(source) returned assembly {
+        any joint_planner.plan_for(planned, _) returned outcome {
+          any joint_report.report(described, shown) returned written {
+            source == bytes
+              and identical(planned, assembly)
+              and identical(described, assembly)
+              and identical(shown, outcome)
+              and text == written.bytes
+          }
+        }
+      }
   }
 }
 
@@ -53,6 +68,12 @@ fn main() -> u8 {
     }
   }
 
+  claim if io.write_stdout returned _ {
+    every joint_planner.plan_for(_, _) returned outcome {
+      result == if outcome.verdict is :out_of_reach | :too_close_to_call { 1 } else { 0 }
+    }
+  }
+
   // With no report, it's 0 only for --help.
   claim if cli.report never called and not (io.write_stdout returned _) { result >= 2 }
 
@@ -61,14 +82,28 @@ fn main() -> u8 {
     return complain(bad_input, "{e}")
   }
 
-  stack = stack_file.read(bytes) catch e { return complain(bad_input, e.message) }
-  outcome = planner.plan_for(stack, options.proof_limit) catch e {
-    return complain(no_report, "{e.message}")
+  (text, has_plan) = answer(bytes, options.proof_limit) catch e {
+    return match e {
+      InvalidStack(problem) => complain(bad_input, problem.message)
+      YieldError(problem) => complain(no_report, "{problem.message}")
+    }
   }
 
-  io.write_stdout(report.report(stack, outcome)) catch e {
-    return complain(no_report, "the report is incomplete: {e}")
+  io.write_stdout(text) catch e { return complain(no_report, "the report is incomplete: {e}") }
+
+  if has_plan { target_met } else { no_plan }
+}
+
+// Returns the report on a file of either kind, and whether it's a plan to work to.
+fn answer(bytes: [u8], proof_limit: Size) -> (Text, Bool) {
+  if assembly_file.has_gaps(bytes) {
+    assembly = assembly_file.read(bytes)
+    joint = joint_planner.plan_for(assembly, proof_limit)
+    has_plan = joint.verdict is not :out_of_reach | :too_close_to_call
+    return (joint_report.report(assembly, joint), has_plan)
   }
 
-  if outcome.verdict is :out_of_reach(_) | :too_close_to_call(_) { no_plan } else { target_met }
+  stack = stack_file.read(bytes)
+  outcome = planner.plan_for(stack, proof_limit)
+  (report.report(stack, outcome), outcome.verdict is not :out_of_reach(_) | :too_close_to_call(_))
 }

@@ -5,9 +5,16 @@ import ./bell_curve { BellCurve }
 
 const gearbox: [u8] = embed "../samples/gearbox.json"
 const valve: [u8] = embed "../samples/valve.json"
+const gearbox_gaps: [u8] = embed "../samples/gearbox_gaps.json"
+const golden = embed "golden/"
 
 fn with_tool(scene: fn()) {
-  scenarios.run(main, autostart: false, files: [("gearbox", gearbox), ("valve", valve)], scene)
+  scenarios.run(
+    main,
+    autostart: false,
+    files: [("gearbox", gearbox), ("valve", valve), ("gaps", gearbox_gaps)],
+    scene,
+  )
 }
 
 test "a plan exits with 0, whether or not it's proved cheapest" with scenarios {
@@ -171,10 +178,53 @@ test "if no part varies and the gap misses, the report says how far to move it" 
   })
 }
 
+fn golden_text(name: Str) -> Text {
+  (_, bytes) = golden.first_where(file => file.0 == name) else panic("a test names a golden file")
+  bytes.utf8_lossy()
+}
+
+test "the gearbox's three gaps get one plan, which costs 54.70" with scenarios {
+  with_tool(() => {
+    expect run_command("gaps")
+      == CommandResult { exit_code: 0, stdout: golden_text("gearbox_gaps.txt") }
+
+    unproved = run_command("--proof-limit 5 gaps")
+    expect unproved.exit_code == 0 and unproved.stdout.contains("a cheaper one may exist")
+  })
+}
+
+test "a file with gaps gets its exact report, and exits with 1 if any is out of reach"
+    with scenarios {
+  (name, exit_code) =
+    each(("indexing_head", u8(0)), ("one_gap", u8(0)), ("felt_seal", u8(1)), ("slide", u8(1)))
+  with_tool(() => {
+    expect run_command("-", input: golden_text("{name}.json"))
+      == CommandResult { exit_code, stdout: golden_text("{name}.txt") }
+  })
+}
+
+test "a bad file with gaps exits with 2, and names what's at fault" with scenarios {
+  (before, after, message) = each(
+    (`["bearing"]`, `["bearing", "shaft"]`, `the gap "end play" names the dimension "shaft" twice`),
+    (`["felt seal", `, "[", `the dimension "felt seal" is in no gap`),
+    ("8}", `8}, "effect": "opens"`, `the dimension "hub" can't have an effect in a file with gaps`),
+    (
+      `"gaps"`,
+      `"clearance": {"min": 0, "max": 1}, "gaps"`,
+      `the file needs "clearance" or "gaps", but not both`,
+    ),
+  )
+  with_tool(() => {
+    expect run_command("-", input: golden_text("felt_seal.json").replace(before, after))
+      == refusal(message)
+  })
+}
+
 test "a wrong answer from Python exits with 3, and prints no plan" with scenarios {
+  file = each("gearbox", "gaps")
   BellCurve.chances_between.answer_next(:ok([0.2]))
   with_tool(() => {
-    expect run_command("gearbox") == CommandResult {
+    expect run_command(file) == CommandResult {
       exit_code: 3,
       stderr: "tolplan: Python gave a yield below Chebyshev's floor, which is impossible\n",
     }
@@ -192,9 +242,10 @@ DeadPython is BellCurve {
 
 test "a Python that crashes exits with 3, and prints no plan"
     with scenarios, BellCurve = DeadPython {} {
+  file = each("gearbox", "gaps")
   sim.allow_panics(1)
   with_tool(() => {
-    expect run_command("gearbox")
+    expect run_command(file)
       == CommandResult { exit_code: 3, stderr: "tolplan: Python didn't answer\n" }
   })
 }
