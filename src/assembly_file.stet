@@ -1,7 +1,7 @@
 // Reads an assembly from a file that has `gaps`. README.md describes the format.
 import json { Json }
 import ./dimension { Dimension }
-import ./stack { Assembly, Clearance, Effects, Gap, Gaps, Target }
+import ./stack { Assembly, Clearance, Effect, Effects, Gap, Gaps, Target }
 import ./stack_file { DimensionEntry, InvalidStack, Name, ProcessEntry, are_listed, invalid }
 
 // The two fields that say which kind of file this is.
@@ -131,8 +131,17 @@ fn read_gap(entry: GapEntry, dimensions: [Dimension], fallback: Target?) -> Gap 
 fn read_effects(entry: GapEntry, dimensions: [Dimension]) -> Effects {
   claim if succeeds { entry.has_effects(result, dimensions) }
 
-  var sides = Map<Text, stack.Effect>()
-  for i, name in entry.opens + entry.closes {
+  var sides = Map<Text, Effect>()
+  listed = entry.opens + entry.closes
+  for i, name in listed {
+    invariant every seen in 0..i {
+      (any dimension in dimensions { dimension.name == listed[seen] })
+        and sides.get(listed[seen])
+          == if seen < entry.opens.size { Effect.opens } else { Effect.closes }
+    }
+
+    invariant every known, _ in sides { listed[..i].has(known) }
+
     if not dimensions.any(dimension => dimension.name == name) {
       fail invalid("gap", entry.name, "names the unknown dimension {json.quote(name)}")
     }
@@ -144,8 +153,16 @@ fn read_effects(entry: GapEntry, dimensions: [Dimension]) -> Effects {
     sides[name] = if i < entry.opens.size { :opens } else { :closes }
   }
 
+  prove every i, name in entry.opens { listed[i] == name and sides.get(name) is some(:opens) }
+  prove every i, name in entry.closes {
+    listed[entry.opens.size + i] == name and sides.get(name) is some(:closes)
+  }
+
   var effects: Effects = Map()
   for at, dimension in dimensions {
+    invariant every seen in 0..at { effects.get(seen) == sides.get(dimensions[seen].name) }
+    invariant every known, _ in effects { known < at }
+
     if sides.get(dimension.name) is some(effect) { effects[at] = effect }
   }
 

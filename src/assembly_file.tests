@@ -1,5 +1,3 @@
-import ./stack { Effect }
-
 const end_play = `{"name": "end play", "clearance": {"min": 0.17, "max": 0.35}, "opens": ["shaft"], "closes": ["bearing"]}`
 const seal_gap = `{"name": "seal gap", "clearance": {"min": 0.1, "max": 0.4}, "target_yield": 90, "opens": ["hub"], "closes": ["shaft"]}`
 

@@ -49,10 +49,14 @@ pub fn Frontier.least_charge(self, room: Variance) -> i128? {
 // Adds a dimension that's charged `rate` for each cent of its cost. Partial plans whose variance is
 // above `most` are dropped.
 pub fn Frontier.extended(self, callouts: [Callout], rate: Size, most: Variance) -> Frontier {
-  claim every point in @points { covers_each(result.points, point, callouts, rate, most) }
+  claim result.extends(self, callouts, rate, most)
 
   var points = List<Point>()
-  for point in @points {
+  for parent, point in @points {
+    invariant every before in @points[..parent] {
+      covers_each(points, before, callouts, rate, most)
+    }
+
     for callout in callouts {
       charge = point.charge + i128(rate) * callout.cost.units
       variance = point.variance + callout.variance()
@@ -60,7 +64,20 @@ pub fn Frontier.extended(self, callouts: [Callout], rate: Size, most: Variance) 
     }
   }
 
-  Frontier { points: undominated(points) }
+  prove every point in @points { covers_each(points, point, callouts, rate, most) }
+  kept = undominated(points)
+  prove every point in @points { covers_each(kept, point, callouts, rate, most) }
+  Frontier { points: kept }
+}
+
+pub spec fn Frontier.extends(
+  self,
+  before: Frontier,
+  callouts: [Callout],
+  rate: Int,
+  most: Int,
+) -> Bool {
+  every point in before.points { covers_each(@points, point, callouts, rate, most) }
 }
 
 spec fn covers_each(
@@ -84,7 +101,14 @@ fn undominated(take points: List<Point>) -> List<Point> {
 
   points.sort_by(point => (point.charge, point.variance))
   var kept = List<Point>()
-  for point in points {
+  for at, point in points {
+    invariant is_staircase(kept)
+    invariant every later in at..points.size {
+      every earlier in kept { earlier.charge <= points[later].charge }
+    }
+
+    invariant every seen in points[..at] { has_as_good(kept, seen.charge, seen.variance) }
+
     is_beaten = kept.last() is some(last) and last.variance <= point.variance
     if not is_beaten { kept.push(point) }
   }

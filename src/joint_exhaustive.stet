@@ -4,7 +4,10 @@
 import ./dimension { Callout, Dimension, Money }
 import ./lengths { Variance }
 import ./lower_bound { LowerBound, fits_rooms }
-import ./plan { Cap, Plan, is_choice_for, is_within_caps, total_cost }
+import ./plan {
+  Cap, Plan, gap_variance, gap_variance_grows, gap_variance_step, is_choice_for, is_within_caps,
+  total_cost,
+}
 import ./prices { Prices }
 
 // A plan for all but the first `left` dimensions. The latest has its callout number `choice`.
@@ -24,7 +27,14 @@ spec fn Partial.covers(self, caps: [Cap], rival: [Callout]) -> Bool {
     and fits_rooms(caps, @rooms, rival[..@left])
 }
 
-// Every plan that's within the caps and costs less than this is still to be reached.
+// The rival is a plan that's within the caps and costs less than this.
+spec fn beats(dimensions: [Dimension], caps: [Cap], cost: Money, rival: [Callout]) -> Bool {
+  is_choice_for(dimensions, rival)
+    and is_within_caps(caps, rival)
+    and total_cost(rival) < cost.units
+}
+
+// Every plan that beats this cost is still to be reached.
 spec fn covers_rivals(
   waiting: [Partial],
   dimensions: [Dimension],
@@ -32,9 +42,7 @@ spec fn covers_rivals(
   cost: Money,
 ) -> Bool {
   every rival: List<Callout> {
-    if is_choice_for(dimensions, rival)
-        and is_within_caps(caps, rival)
-        and total_cost(rival) < cost.units {
+    if beats(dimensions, caps, cost, rival) {
       any partial in waiting { partial.covers(caps, rival) }
     }
   }
@@ -113,24 +121,85 @@ fn extensions(
   bound: LowerBound,
   to_beat: Money,
 ) -> List<Partial> {
+  proved require bound.is_for(dimensions, caps)
+  claim every rival: List<Callout> {
+    if beats(dimensions, caps, to_beat, rival) and partial.covers(caps, rival) {
+      any next in result { next.covers(caps, rival) }
+    }
+  }
+
   at = partial.left - 1
   var found = List<Partial>()
-  for choice, callout in dimensions[at].callouts {
-    rooms = rooms_after(partial.rooms, caps, at, callout) else continue
-    cost = partial.cost + callout.cost
-    least = cost + (bound.least_cost(at, rooms) else continue)
-    if least < to_beat { found.push(Partial { left: at, choice, cost, least, rooms }) }
+  for choice in 0..dimensions[at].callouts.size {
+    invariant every rival: List<Callout> {
+      if beats(dimensions, caps, to_beat, rival)
+          and partial.covers(caps, rival)
+          and dimensions[at].callouts[..choice].has(rival[at]) {
+        any next in found { next.covers(caps, rival) }
+      }
+    }
+
+    next = extension(partial, choice, dimensions, caps, bound) else continue
+    if next.least < to_beat { found.push(next) }
   }
 
   found.sort_by(next => -next.least.units)
   found
 }
 
+// Returns none if there's no way to finish the plan within the caps after this choice.
+fn extension(
+  partial: Partial,
+  choice: Size,
+  dimensions: [Dimension],
+  caps: [Cap],
+  bound: LowerBound,
+) -> Partial? {
+  proved require bound.is_for(dimensions, caps)
+  claim every rival: List<Callout> {
+    if is_choice_for(dimensions, rival)
+        and is_within_caps(caps, rival)
+        and partial.covers(caps, rival)
+        and rival[partial.left - 1] == dimensions[partial.left - 1].callouts[choice] {
+      result is some(next) and next.covers(caps, rival)
+    }
+  }
+
+  at = partial.left - 1
+  callout = dimensions[at].callouts[choice]
+  rooms = try rooms_after(partial.rooms, caps, at, callout)
+  cost = partial.cost + callout.cost
+  least = cost + try bound.least_cost(dimensions, caps, at, rooms)
+  Partial { left: at, choice, cost, least, rooms }
+}
+
 // Returns none if one of the dimension's gaps has no room for this callout.
-fn rooms_after(rooms: [Variance], caps: [Cap], at: Int, callout: Callout) -> List<Variance>? {
-  var after = copy rooms
+fn rooms_after(rooms: [Variance], caps: [Cap], at: Size, callout: Callout) -> List<Variance>? {
+  claim every rival: List<Callout> {
+    if at < rival.size and rival[at] == callout and fits_rooms(caps, rooms, rival[..at + 1]) {
+      result is some(left) and fits_rooms(caps, left, rival[..at])
+    }
+  }
+
+  var after = List<Variance>()
   for g, cap in caps {
-    if cap.gap.effects.has(at) { after[g] = try Variance.of(rooms[g] - callout.variance()) }
+    invariant after.size == g and every rival: List<Callout> {
+      if at < rival.size and rival[at] == callout and fits_rooms(caps, rooms, rival[..at + 1]) {
+        every h, room in after { gap_variance(caps[h].gap, rival[..at]) <= room }
+      }
+    }
+
+    taken = if cap.gap.effects.has(at) { callout.variance() } else { 0 }
+    prove every rival: List<Callout> {
+      if at < rival.size and rival[at] == callout and fits_rooms(caps, rooms, rival[..at + 1]) {
+        0 <= gap_variance(cap.gap, rival[..at]) <= rooms[g] - taken
+      }
+    } by {
+      gap_variance_step(cap.gap, rival, at)
+      gap_variance_grows(cap.gap, rival, at)
+    }
+
+    after.push(try Variance.of(rooms[g] - taken))
   }
 
   after

@@ -2,10 +2,10 @@
 import ./dimension { Callout, Dimension, is_permitted }
 import ./joint_exhaustive { is_least_cost }
 import ./lengths { Variance }
-import ./plan { Cap, Plan, gap_variance, is_choice_for, is_within_caps }
+import ./plan { Cap, Plan, gap_variance, is_choice_for, tightest_is_best }
 import ./prices { Prices }
 import ./reference { clearly_misses, may_meet, spread_never_helps }
-import ./stack { Assembly, Gap }
+import ./stack { Assembly, Gap, Margins, Target }
 import ./yields { Budget, YieldError, Yields }
 import ./joint_search
 
@@ -34,6 +34,13 @@ spec fn is_most_responsible(dimensions: [Dimension], gap: Gap, culprit: Size) ->
         }
       }
     }
+}
+
+// With these callouts, the gap's true yield could be on or above its target.
+spec fn may_meet_in(gap: Gap, margins: Margins, callouts: [Callout]) -> Bool {
+  any variance: Variance {
+    variance == gap_variance(gap, callouts) and may_meet(margins, variance, gap.target)
+  }
 }
 
 // `proof_limit` is how many partial plans may be weighed in proving one cheapest, in all.
@@ -102,7 +109,7 @@ pub fn plan_for(assembly: Assembly, proof_limit: Size) -> Outcome {
       if is_choice_for(assembly.dimensions, rival.callouts)
           and (every gap in assembly.gaps {
             margins = gap.margins(assembly.dimensions)
-            spread_never_helps(margins) and may_meet(margins, rival.variance_in(gap), gap.target)
+            spread_never_helps(margins) and may_meet_in(gap, margins, rival.callouts)
           }) {
         result.plan.cost <= rival.cost
       }
@@ -115,7 +122,7 @@ pub fn plan_for(assembly: Assembly, proof_limit: Size) -> Outcome {
       if result.gaps[g].standing is :out_of_reach(_) and spread_never_helps(margins) {
         every rival: Plan {
           if is_choice_for(assembly.dimensions, rival.callouts) {
-            not may_meet(margins, rival.variance_in(gap), gap.target)
+            not may_meet_in(gap, margins, rival.callouts)
           }
         }
       }
@@ -123,20 +130,14 @@ pub fn plan_for(assembly: Assembly, proof_limit: Size) -> Outcome {
   }
 
   (dimensions, gaps) = (assembly.dimensions, assembly.gaps)
-  budgets = gaps.map(gap => yields.variance_budget(gap.margins(dimensions), gap.target))
-  tightest = Plan.tightest(dimensions)
-  standings = List.filled_by(gaps.size, g => standing_of(gaps[g], budgets[g], tightest))
+  budgets = budgets_for(dimensions, gaps)
+  standings = standings_of(dimensions, gaps, budgets)
   (plan, verdict) = if standings.any(standing => standing is :out_of_reach(_)) {
-    (tightest, Verdict.out_of_reach)
+    (Plan.tightest(dimensions), Verdict.out_of_reach)
   } else if standings.any(standing => standing is :too_close_to_call(_)) {
-    (tightest, Verdict.too_close_to_call)
+    (Plan.tightest(dimensions), Verdict.too_close_to_call)
   } else {
-    search(
-      dimensions,
-      gaps,
-      budgets.map(budget => budget else panic("each gap can be met")),
-      proof_limit,
-    )
+    search(dimensions, gaps, budgets, proof_limit)
   }
 
   var outcomes = List<GapOutcome>()
@@ -147,7 +148,68 @@ pub fn plan_for(assembly: Assembly, proof_limit: Size) -> Outcome {
   Outcome { plan, verdict, gaps: outcomes }
 }
 
+fn budgets_for(dimensions: [Dimension], gaps: [Gap]) -> List<Budget?> {
+  claim if succeeds {
+    result.size == gaps.size and every g, gap in gaps {
+      leaves_out_none(result[g], gap.margins(dimensions), gap.target)
+    }
+  }
+
+  var budgets = List<Budget?>()
+  for gap in gaps {
+    budgets.push(yields.variance_budget(gap.margins(dimensions), gap.target))
+  }
+
+  budgets
+}
+
+spec fn leaves_out_none(budget: Budget?, margins: Margins, target: Target) -> Bool {
+  if spread_never_helps(margins) {
+    every variance: Variance {
+      if may_meet(margins, variance, target) { budget is some(most) and variance <= most.may_meet }
+    }
+  }
+}
+
 // The tightest plan is the best for every gap at once, so it alone settles what can be reached.
+fn standings_of(dimensions: [Dimension], gaps: [Gap], budgets: [Budget?]) -> List<Standing> {
+  claim result.size == gaps.size
+    and every g, gap in gaps { is_justified(dimensions, gap, budgets[g], result[g]) }
+
+  tightest = Plan.tightest(dimensions)
+  var standings = List<Standing>()
+  for g, gap in gaps {
+    proof tightest_is_best(dimensions, tightest.callouts, gap)
+    standing = standing_of(gap, budgets[g], tightest)
+    prove is_justified(dimensions, gap, budgets[g], standing)
+    standings.push(standing)
+  }
+
+  standings
+}
+
+spec fn is_justified(
+  dimensions: [Dimension],
+  gap: Gap,
+  budget: Budget?,
+  standing: Standing,
+) -> Bool {
+  match standing {
+    :met => budget is not none
+    :too_close_to_call(culprit) => is_out_of_reach(dimensions, gap, budget?.meets)
+      and is_most_responsible(dimensions, gap, culprit)
+    :out_of_reach(culprit) => is_out_of_reach(dimensions, gap, budget?.may_meet)
+      and is_most_responsible(dimensions, gap, culprit)
+  }
+}
+
+spec fn is_out_of_reach(dimensions: [Dimension], gap: Gap, budget: Variance?) -> Bool {
+  most = budget else return true
+  every rival: List<Callout> {
+    if is_choice_for(dimensions, rival) { gap_variance(gap, rival) > most }
+  }
+}
+
 fn standing_of(gap: Gap, budget: Budget?, tightest: Plan) -> Standing {
   variance = tightest.variance_in(gap)
   if budget is some(most) and variance <= most.meets { return :met }
@@ -166,6 +228,13 @@ fn widest_in(gap: Gap, callouts: [Callout]) -> Size {
 
   var widest: Size? = none
   for at, callout in callouts {
+    invariant if widest is some(other) { other < at and gap.effects.has(other) }
+    invariant every seen in 0..at {
+      if gap.effects.has(seen) {
+        widest is some(other) and callouts[seen].sigma <= callouts[other].sigma
+      }
+    }
+
     is_widest = if widest is some(other) { callout.sigma > callouts[other].sigma } else { true }
     if is_widest and gap.effects.has(at) { widest = at }
   }
@@ -173,20 +242,25 @@ fn widest_in(gap: Gap, callouts: [Callout]) -> Size {
   widest else panic("a gap has a dimension")
 }
 
+spec fn may_be_within(gaps: [Gap], budgets: [Budget?], callouts: [Callout]) -> Bool {
+  budgets.size == gaps.size and every g, gap in gaps {
+    budgets[g] is some(most) and gap_variance(gap, callouts) <= most.may_meet
+  }
+}
+
 // The tightest plan has to be within every budget.
 fn search(
   dimensions: [Dimension],
   gaps: [Gap],
-  budgets: [Budget],
+  budgets: [Budget?],
   proof_limit: Size,
 ) -> (Plan, Verdict) {
-  proved require budgets.size == gaps.size
+  proved require budgets.size == gaps.size and every budget in budgets { budget is not none }
   claim is_choice_for(dimensions, result.0.callouts)
   claim result.1 is :cheapest | :not_proved_cheapest | :close_rival
   claim if result.1 is :cheapest {
     every rival: List<Callout> {
-      if is_choice_for(dimensions, rival)
-          and (every g, gap in gaps { gap_variance(gap, rival) <= budgets[g].may_meet }) {
+      if is_choice_for(dimensions, rival) and may_be_within(gaps, budgets, rival) {
         plan.total_cost(rival) >= result.0.cost.units
       }
     }
@@ -197,12 +271,17 @@ fn search(
     any rival: Plan {
       is_choice_for(dimensions, rival.callouts)
         and rival.cost < result.0.cost
-        and every g, gap in gaps { gap_variance(gap, rival.callouts) <= budgets[g].may_meet }
+        and may_be_within(gaps, budgets, rival.callouts)
     }
   }
 
-  certain = List.filled_by(gaps.size, g => Cap { gap: gaps[g], most: budgets[g].meets })
-  possible = List.filled_by(gaps.size, g => Cap { gap: gaps[g], most: budgets[g].may_meet })
+  var certain = List<Cap>(), possible = List<Cap>()
+  for g, gap in gaps {
+    budget = budgets[g] else panic("a gap that's met has a budget")
+    certain.push(Cap { gap, most: budget.meets })
+    possible.push(Cap { gap, most: budget.may_meet })
+  }
+
   prices = Prices.estimate(dimensions, certain)
   tightened = joint_search.tighten(dimensions, certain, prices)
   swapped = joint_search.swap_for_cheaper(dimensions, certain, tightened)

@@ -178,14 +178,13 @@ fn gap_yields(gap: Gap, own: GapOutcome) -> Text {
 
 fn overall_rows(gaps: [GapOutcome]) -> List<List<Text>> {
   // Each figure is the worst case of the gaps' own, and the bell curve's isn't below the floor.
-  claim any normal: stack.Percent {
-    any floor: stack.Percent {
-      yields.is_worst_case(normal, gaps.map(own => own.yields.normal))
-        and yields.is_worst_case(floor, gaps.map(own => own.yields.floor))
-        and floor <= normal
-        and result == yield_rows(normal, "at most", floor)
-    }
-  }
+  claim result == yield_rows(
+    yields.at_once(gaps.map(own => own.yields.normal)),
+    "at most",
+    yields.at_once(gaps.map(own => own.yields.floor)),
+  )
+  claim yields.at_once(gaps.map(own => own.yields.floor))
+    <= yields.at_once(gaps.map(own => own.yields.normal))
 
   normal = yields.at_once(gaps.map(own => own.yields.normal))
   floor = yields.at_once(gaps.map(own => own.yields.floor))

@@ -4,7 +4,10 @@
 import ./dimension { Callout, Dimension, Money }
 import ./frontier { Frontier }
 import ./lengths { Variance }
-import ./plan { Cap, gap_variance, is_choice_for, is_within_caps, total_cost }
+import ./plan {
+  Cap, gap_variance, gap_variance_grows, gap_variance_step, is_choice_for, is_within_caps,
+  total_cost,
+}
 import ./prices { Prices }
 
 const whole = 1_000_000_000  // Shares are in billionths, so charges are in billionths of a cent.
@@ -112,11 +115,18 @@ fn frontiers_for(
   var latest = Frozen.of(Frontier.start())
   var frontiers: List<Frozen<Frontier>> = [latest]
   for at, dimension in dimensions {
+    invariant covers_rivals(latest.value, dimensions, at, cap, shares, g)
+    invariant frontiers.size == at + 1 and every done, frontier in frontiers {
+      covers_rivals(frontier.value, dimensions, done, cap, shares, g)
+    }
+
+    spec before = latest.value
     if cap.gap.effects.has(at) {
       allowance = try Size.of(allowance - latest.size() * dimension.callouts.size)
       latest = Frozen.of(latest.extended(dimension.callouts, shares[at][g], cap.most))
     }
 
+    proof step_keeps_rivals(before, latest.value, dimensions, at, cap, shares, g)
     frontiers.push(latest)
   }
 
@@ -128,33 +138,123 @@ pub spec fn fits_rooms(caps: [Cap], rooms: [Variance], callouts: [Callout]) -> B
   rooms.size == caps.size and every g, cap in caps { gap_variance(cap.gap, callouts) <= rooms[g] }
 }
 
-// The least that the first `count` dimensions could cost, if each gap has this much room for their
-// variance. Returns none if they can't fit.
-pub fn LowerBound.least_cost(self, count: Size, rooms: [Variance]) -> Money? {
-  claim every dimensions: List<Dimension> {
-    every caps: List<Cap> {
-      if @is_for(dimensions, caps) { is_never_undercut(dimensions, caps, count, rooms, result) }
-    }
-  }
-
-  var total: i128 = 0
-  for g, room in rooms { total += try @frontiers[g][count].least_charge(room) }
-  Money.units(Int((total + whole - 1) / whole))
-}
-
-pub spec fn is_never_undercut(
+// The plan is within the caps, and its first `count` dimensions are within the rooms.
+pub spec fn is_rival(
   dimensions: [Dimension],
   caps: [Cap],
   count: Int,
   rooms: [Variance],
-  cost: Money?,
+  rival: [Callout],
 ) -> Bool {
-  every rival: List<Callout> {
-    if is_choice_for(dimensions, rival)
-        and is_within_caps(caps, rival)
-        and 0 <= count <= rival.size
-        and fits_rooms(caps, rooms, rival[..count]) {
-      cost is some(least) and least.units <= total_cost(rival[..count])
+  is_choice_for(dimensions, rival)
+    and is_within_caps(caps, rival)
+    and 0 <= count <= rival.size
+    and fits_rooms(caps, rooms, rival[..count])
+}
+
+// The least that the first `count` dimensions could cost, if each gap has this much room for their
+// variance. Returns none if they can't fit.
+pub fn LowerBound.least_cost(
+  self,
+  dimensions: [Dimension],
+  caps: [Cap],
+  count: Size,
+  rooms: [Variance],
+) -> Money? {
+  proved require @is_for(dimensions, caps)
+  claim every rival: List<Callout> {
+    if is_rival(dimensions, caps, count, rooms, rival) {
+      result is some(least) and least.units <= total_cost(rival[..count])
     }
+  }
+
+  var total: i128 = 0
+  for g, room in rooms {
+    invariant every rival: List<Callout> {
+      if is_rival(dimensions, caps, count, rooms, rival) {
+        total <= charges(@shares, g, rival[..count])
+      }
+    }
+
+    prove every rival: List<Callout> {
+      if is_rival(dimensions, caps, count, rooms, rival) {
+        @frontiers[g][count].covers(charge(@shares, g, rival[..count]), room)
+      }
+    } by {
+      gap_variance_grows(caps[g].gap, rival, count)
+    }
+
+    total += try @frontiers[g][count].least_charge(room)
+  }
+
+  prove every rival: List<Callout> {
+    if is_rival(dimensions, caps, count, rooms, rival) {
+      total <= whole * total_cost(rival[..count])
+    }
+  } by {
+    charges_are_within_cost(@shares, caps.size, rival[..count])
+  }
+
+  Money.units(Int((total + whole - 1) / whole))
+}
+
+// What the first few gaps are charged for these callouts, between them.
+spec fn charges(shares: [Shares], gaps: Int, callouts: [Callout]) -> Int {
+  range_list(0, gaps).sum(g => charge(shares, g, callouts))
+}
+
+proof fn charge_step(shares: [Shares], g: Int, callouts: [Callout], at: Int) {
+  require 0 <= at < callouts.size
+  claim charge(shares, g, callouts[..at + 1])
+    == charge(shares, g, callouts[..at]) + share_of(shares, at, g) * callouts[at].cost.units
+}
+
+proof fn charges_step(shares: [Shares], gaps: Int, callouts: [Callout], at: Int) {
+  require 0 <= at < callouts.size and at < shares.size and 0 <= gaps <= shares[at].size
+  claim charges(shares, gaps, callouts[..at + 1])
+    == charges(shares, gaps, callouts[..at]) + shares[at][..gaps].sum() * callouts[at].cost.units
+
+  if gaps > 0 {
+    charges_step(shares, gaps - 1, callouts, at)
+    charge_step(shares, gaps - 1, callouts, at)
+  }
+}
+
+proof fn charges_are_within_cost(shares: [Shares], gaps: Int, callouts: [Callout]) {
+  require are_fair(shares, gaps) and callouts.size <= shares.size
+  claim charges(shares, gaps, callouts) <= whole * total_cost(callouts)
+
+  if callouts.size > 0 {
+    charges_are_within_cost(shares, gaps, callouts[..callouts.size - 1])
+    charges_step(shares, gaps, callouts, callouts.size - 1)
+  }
+}
+
+proof fn step_keeps_rivals(
+  before: Frontier,
+  after: Frontier,
+  dimensions: [Dimension],
+  at: Int,
+  cap: Cap,
+  shares: [Shares],
+  g: Int,
+) {
+  require 0 <= at < dimensions.size and covers_rivals(before, dimensions, at, cap, shares, g)
+  require if cap.gap.effects.has(at) {
+    after.extends(before, dimensions[at].callouts, share_of(shares, at, g), cap.most)
+  } else {
+    identical(after, before)
+  }
+
+  claim covers_rivals(after, dimensions, at + 1, cap, shares, g)
+
+  prove every rival: List<Callout> {
+    if is_choice_for(dimensions, rival) and gap_variance(cap.gap, rival[..at + 1]) <= cap.most {
+      after.covers(charge(shares, g, rival[..at + 1]), gap_variance(cap.gap, rival[..at + 1]))
+    }
+  } by {
+    gap_variance_step(cap.gap, rival, at)
+    charge_step(shares, g, rival, at)
+    prove before.covers(charge(shares, g, rival[..at]), gap_variance(cap.gap, rival[..at]))
   }
 }

@@ -4,16 +4,23 @@ import ./lengths { variance_of }
 fn tightened_for(cost: dimension.Price) -> Dimension { made([(1, 0.04), (1 + cost, 0.01)]) }
 
 // Two gaps that share their middle dimension, and each need one of their two to be tightened.
+fn chain() -> (List<Dimension>, List<Cap>) {
+  (
+    [tightened_for(2), tightened_for(3), tightened_for(2)],
+    [cap_on([0, 1], 0.05), cap_on([1, 2], 0.05)],
+  )
+}
+
 fn bound_at(by_gap: [F64], edit allowance: Size) -> LowerBound? {
-  dimensions = [tightened_for(2), tightened_for(3), tightened_for(2)]
-  caps = [cap_on([0, 1], 0.05), cap_on([1, 2], 0.05)]
+  (dimensions, caps) = chain()
   LowerBound.build(dimensions, caps, Prices { by_gap: copy by_gap }, edit allowance)
 }
 
 fn least(by_gap: [F64], count: Size, rooms: [Variance]) -> Money? {
+  (dimensions, caps) = chain()
   var allowance: Size = 100
   bound = bound_at(by_gap, edit allowance) else panic("the allowance is ample")
-  bound.least_cost(count, rooms)
+  bound.least_cost(dimensions, caps, count, rooms)
 }
 
 test "good prices give the cheapest plan's cost, and poor ones give less" {

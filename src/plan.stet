@@ -24,6 +24,18 @@ pub spec fn gap_variance(gap: Gap, callouts: [Callout]) -> Int {
   })
 }
 
+pub proof fn gap_variance_step(gap: Gap, callouts: [Callout], at: Int) {
+  require 0 <= at < callouts.size
+  claim gap_variance(gap, callouts[..at + 1])
+    == gap_variance(gap, callouts[..at])
+      + if gap.effects.has(at) { callouts[at].sigma.units * callouts[at].sigma.units } else { 0 }
+}
+
+pub proof fn gap_variance_grows(gap: Gap, callouts: [Callout], done: Int) {
+  require 0 <= done <= callouts.size
+  claim 0 <= gap_variance(gap, callouts[..done]) <= gap_variance(gap, callouts)
+}
+
 // The most variance that a gap may have.
 pub data Cap { gap: Gap, most: Variance }
 
@@ -96,4 +108,16 @@ pub fn Plan.tightest(dimensions: [Dimension]) -> Plan {
     dimension.callouts.min_by(callout => (callout.sigma.units, callout.cost.units))
       else panic("a dimension has a callout")
   }))
+}
+
+// Less spread in every dimension is less in any gap.
+pub proof fn tightest_is_best(dimensions: [Dimension], tightest: [Callout], gap: Gap) {
+  require tightest.size == dimensions.size
+  require every i, dimension in dimensions {
+    every callout in dimension.callouts { tightest[i].sigma <= callout.sigma }
+  }
+
+  claim every rival: List<Callout> {
+    if is_choice_for(dimensions, rival) { gap_variance(gap, rival) >= gap_variance(gap, tightest) }
+  }
 }
