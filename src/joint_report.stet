@@ -96,22 +96,24 @@ fn dimension_rows(dimensions: [Dimension], plan: Plan) -> List<List<Text>> {
 }
 
 fn gap_sections(assembly: Assembly, outcome: Outcome) -> List<Text> {
-  // Each gap has one section, in order, which ends with that gap's own yields.
   claim result.size == assembly.gaps.size
-    and every g, gap in assembly.gaps { result[g].ends_with(gap_yields(gap, outcome.gaps[g])) }
+  claim every g, section in result { section == gap_section(assembly, outcome, g) }
 
-  var sections = List<Text>()
-  for g, gap in assembly.gaps {
-    own = outcome.gaps[g]
-    sections.push("""
-      Gap {g + 1} of {assembly.gaps.size}: {wording.heading(gap, assembly.dimensions, assembly.unit)}
+  List.filled_by(assembly.gaps.size, g => gap_section(assembly, outcome, g))
+}
 
-      {shortfall(assembly, gap, outcome.plan, own)}{effect_table(assembly, gap, outcome.plan, own)}
-      {gap_yields(gap, own)}
-      """)
-  }
+fn gap_section(assembly: Assembly, outcome: Outcome, g: Int) -> Text {
+  // It has this gap's own shortfall and yields.
+  claim result.contains(shortfall(assembly, assembly.gaps[g], outcome.plan, outcome.gaps[g]))
+  claim result.ends_with(gap_yields(assembly.gaps[g], outcome.gaps[g]))
 
-  sections
+  (gap, own) = (assembly.gaps[g], outcome.gaps[g])
+  """
+    Gap {g + 1} of {assembly.gaps.size}: {wording.heading(gap, assembly.dimensions, assembly.unit)}
+
+    {shortfall(assembly, gap, outcome.plan, own)}{effect_table(assembly, gap, outcome.plan, own)}
+    {gap_yields(gap, own)}
+    """
 }
 
 // The paragraph on a gap that misses its target, or nothing if it meets it.
