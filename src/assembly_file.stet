@@ -153,11 +153,6 @@ fn read_effects(entry: GapEntry, dimensions: [Dimension]) -> Effects {
     sides[name] = if i < entry.opens.size { :opens } else { :closes }
   }
 
-  prove every i, name in entry.opens { listed[i] == name and sides.get(name) is some(:opens) }
-  prove every i, name in entry.closes {
-    listed[entry.opens.size + i] == name and sides.get(name) is some(:closes)
-  }
-
   var effects: Effects = Map()
   for at, dimension in dimensions {
     invariant every seen in 0..at { effects.get(seen) == sides.get(dimensions[seen].name) }

@@ -64,10 +64,7 @@ pub fn Frontier.extended(self, callouts: [Callout], rate: Size, most: Variance) 
     }
   }
 
-  prove every point in @points { covers_each(points, point, callouts, rate, most) }
-  kept = undominated(points)
-  prove every point in @points { covers_each(kept, point, callouts, rate, most) }
-  Frontier { points: kept }
+  Frontier { points: undominated(points) }
 }
 
 pub spec fn Frontier.extends(
@@ -102,12 +99,11 @@ fn undominated(take points: List<Point>) -> List<Point> {
   points.sort_by(point => (point.charge, point.variance))
   var kept = List<Point>()
   for at, point in points {
-    invariant is_staircase(kept)
+    // Whatever has been dropped, something as good has been kept.
+    invariant every seen in points[..at] { has_as_good(kept, seen.charge, seen.variance) }
     invariant every later in at..points.size {
       every earlier in kept { earlier.charge <= points[later].charge }
     }
-
-    invariant every seen in points[..at] { has_as_good(kept, seen.charge, seen.variance) }
 
     is_beaten = kept.last() is some(last) and last.variance <= point.variance
     if not is_beaten { kept.push(point) }

@@ -5,8 +5,7 @@ import ./dimension { Callout, Dimension, Money }
 import ./lengths { Variance }
 import ./lower_bound { LowerBound, fits_rooms }
 import ./plan {
-  Cap, Plan, gap_variance, gap_variance_grows, gap_variance_step, is_choice_for, is_within_caps,
-  total_cost,
+  Cap, Plan, gap_variance, gap_variance_step, is_choice_for, is_within_caps, total_cost,
 }
 import ./prices { Prices }
 
@@ -196,7 +195,6 @@ fn rooms_after(rooms: [Variance], caps: [Cap], at: Size, callout: Callout) -> Li
       }
     } by {
       gap_variance_step(cap.gap, rival, at)
-      gap_variance_grows(cap.gap, rival, at)
     }
 
     after.push(try Variance.of(rooms[g] - taken))

@@ -228,7 +228,6 @@ fn widest_in(gap: Gap, callouts: [Callout]) -> Size {
 
   var widest: Size? = none
   for at, callout in callouts {
-    invariant if widest is some(other) { other < at and gap.effects.has(other) }
     invariant every seen in 0..at {
       if gap.effects.has(seen) {
         widest is some(other) and callouts[seen].sigma <= callouts[other].sigma

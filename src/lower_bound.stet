@@ -115,7 +115,6 @@ fn frontiers_for(
   var latest = Frozen.of(Frontier.start())
   var frontiers: List<Frozen<Frontier>> = [latest]
   for at, dimension in dimensions {
-    invariant covers_rivals(latest.value, dimensions, at, cap, shares, g)
     invariant frontiers.size == at + 1 and every done, frontier in frontiers {
       covers_rivals(frontier.value, dimensions, done, cap, shares, g)
     }
@@ -253,8 +252,6 @@ proof fn step_keeps_rivals(
       after.covers(charge(shares, g, rival[..at + 1]), gap_variance(cap.gap, rival[..at + 1]))
     }
   } by {
-    gap_variance_step(cap.gap, rival, at)
     charge_step(shares, g, rival, at)
-    prove before.covers(charge(shares, g, rival[..at]), gap_variance(cap.gap, rival[..at]))
   }
 }
