@@ -58,8 +58,9 @@ With `gaps`:
 - A `clearance`, `gaps` or `effect` that's null still counts as given. A `target_yield` that's null
   counts as left out. The file's `target_yield` is held to its limits even if no gap uses it.
 - A refusal names the gap or dimension at fault in double quotes, even for a field that can't be read.
-  Faults in the processes and dimensions come first, then each gap's in turn, and last a dimension
-  that's in no gap.
+  Such a field comes first, then other faults in the processes and dimensions, then each gap's in
+  turn, and last a dimension that's in no gap.
+- A file with both `clearance` and `gaps`, or neither, is refused for that before anything but bad JSON.
 - Gaps keep the file's order. Dimensions keep the order of `dimensions`, in every table and list.
 - If any gap is out of reach or too close to call, every dimension is shown at its tightest, and each
   such gap's section says which it is, with advice from its own dimensions. The verdict is "too close

@@ -31,9 +31,10 @@ That prints:
     9.47701 points of the yield depend on assuming a bell curve.
     Without it, the target isn't assured.
 
-samples/valve.json shows a target that's out of reach. A file named `-` is standard input. The exit
-code is 0 for a plan, 1 if the target is out of reach or too close to call, 2 for bad input, and 3 if
-Python or the output failed. Without its `.foreign` folder, the program can't start, and exits with 2.
+samples/valve.json shows a target that's out of reach, and samples/gearbox_gaps.json plans three gaps at
+once. A file named `-` is standard input. The exit code is 0 for a plan, 1 if a target is out of reach
+or too close to call, 2 for bad input, and 3 if Python or the output failed. Without its `.foreign`
+folder, the program can't start, and exits with 2.
 
 ## Describing a stack
 ```json
@@ -77,6 +78,36 @@ When the average gap misses the clearance, the report says by how much to move i
 largest source of spread, which needn't be the size that's wrong. If no part varies, it names no
 dimension, since nothing in the file says which nominal is wrong.
 
+## Several gaps that share dimensions
+In place of `clearance`, a file may have `gaps`, as samples/gearbox_gaps.json does:
+```json
+"gaps": [
+  {"name": "end play", "clearance": {"min": 0.17, "max": 0.35}, "target_yield": 99.9,
+   "opens": ["shaft"], "closes": ["bearing"]}
+]
+```
+- Its dimensions have no `effect`, since one may open one gap and close another.
+- `opens` or `closes` may be empty or left out, but not both. A gap names a dimension at most once, and
+  every dimension has to be in some gap.
+- A gap with no `target_yield` takes the file's, which is otherwise optional.
+- There has to be a gap, and no two may have the same name. The limits above apply too.
+
+Each dimension gets one process and is paid for once, and each gap's bell-curve yield has to meet its
+own target. "Cheapest" is over the whole assembly. The report has one table of dimensions, then a
+section for each gap, and ends like this:
+
+    All gaps at once, at worst
+    Yield on a bell curve       99.58424%  at most 4,158 in a million don't fit
+    Floor for any distribution  70.94316%  at most 290,569 in a million don't fit
+
+Gaps that share a part don't fail independently. So each of those figures is 100% less the sum of what
+each gap's printed yield lacks of 100%, and never below 0. **They don't steer the plan, and can be below
+the targets,** as here, where each gap has to meet 99.73% or more.
+
+If any gap's target is out of reach or too close to call, every dimension is shown at its tightest, and
+that gap's section gives advice from its own dimensions. Resizing a shared dimension would move other
+gaps, so advice on centering lists the gap's machined dimensions that are in no other gap.
+
 ## How it searches
 Python's `statistics.NormalDist`, in a sandbox with no network and none of your files, gives the normal
 yields, and the planner checks each against a formula of its own. From those it finds the *budget*:
@@ -95,8 +126,20 @@ Floats can't always settle a yield that's within a billionth of a percentage poi
 they leave a cheaper plan in doubt, the report says so, and calls no plan cheapest. If they leave the
 tightest plan in doubt, the target is *too close to call*, and isn't said to be out of reach.
 
+With `gaps`, each gap has its own budget. The planner estimates what variance is worth in each gap,
+starts with the best buys at those prices, tightens whichever dimension removes the most excess for the
+money, and looks for cheaper swaps. The exhaustive search is then a branch and bound, which shares each
+dimension's cost among its gaps to find the least that a partial plan could end up costing. One
+`--proof-limit` covers all of that search, bounds included, and the best plan so far is kept if it stops.
+
+With four processes for each, 16 dimensions in 5 gaps have been proved cheapest in under a second. That
+isn't assured: if prices are exactly in step with variance and most dimensions are in most gaps, the
+search can reach its limit. Expect an unproved plan for 200 dimensions in 20 gaps, which has taken up to
+5 seconds. The time grows with the number of gaps: 1,000 in 100 have taken 18 seconds, and 2,000 in 200
+have taken 42.
+
 ## What's proved, checked and tested
-**Proved,** for any run that prints a report, and whatever Python answers:
+**Proved,** for any run that prints a report on a file with a `clearance`, and whatever Python answers:
 - The stack that's planned is the one in the file: each name, nominal, effect, sigma, `tightest`,
   price, `plus` and `minus`, the clearance and the target.
 - Each made dimension gets one of its own processes, at its price. Its tolerance is ±3 sigma or that
@@ -120,6 +163,24 @@ tightest plan in doubt, the target is *too close to call*, and isn't said to be 
 - That report is all that goes to standard output. Once it's written, the exit code is 1 if the target
   is out of reach or too close to call, and otherwise 0.
 
+**Proved for a file with `gaps`,** in the same way:
+- The assembly that's planned is the one in the file, including each gap's clearance, target and
+  dimensions, and the side that each is on.
+- Each dimension gets one process, and the total cost counts it once. All that's proved above of
+  tolerances, purchased parts and sigmas holds.
+- Each gap's margins, variance and floor follow from its own dimensions, with those processes.
+- It's called a plan only if every gap's yield meets its own target.
+- If it's called cheapest, no choice of processes meets every target for less.
+- The verdict is "out of reach" just when some gap is, and a gap is only if no choice of processes meets
+  its target. Its section then says so. If any of its parts varies, it names one of the gap's own
+  dimensions, which varies at least as much, at its best, as any other of them does at its best.
+- The yields for all gaps at once follow the rule above, and the bell curve's isn't below the floor. In
+  any batch where each gap's own yield holds, at least that share fits in every gap, however the
+  misfits overlap.
+- The report's verdict is the planner's, and that of an unproved plan never has the word "cheapest".
+  Each row of the table of dimensions shows its own dimension's plan, and each gap's section has its own
+  yields. What's proved above of standard output and the exit code holds.
+
 It's also proved that the check of a file's sigmas refuses it just when one of them, used or not, is
 outside those limits. What the refusal says, and which sigma it names, are only tested.
 
@@ -141,14 +202,19 @@ outside those limits. What the refusal says, and which sigma it names, are only 
 - The search for the budget starts between a variance that meets the target and one that misses it.
 - The final plan's own yield meets the target, or misses it if it's called out of reach.
 - The plan that the exhaustive search traces back has the cost that it found, and is within the budget.
+- With `gaps`, those checks are made for every gap, and the plan after swaps is within every budget.
 
 **Only tested:** all that's left above, that the file that's opened is the one that you name, the
 fields' names and defaults, the refusal of other bad input, the exit code when Python crashes, the
 order of tightening and swaps, and the rest of the report, such as its heading, the shares of variance,
-the misfits in a million and the advice on centering.
+the misfits in a million and the advice on centering. With `gaps`, so are each gap's table of effects,
+the list of dimensions that are in no other gap, and that a table that isn't a plan is the tightest.
 
 Small stacks are compared with trying every combination: 1,500 inside the program, and 400 through its
 printed reports. Those include purchased parts with no sigma, no cost or a zero side, gauge blocks, gaps
 that average on a limit, and searches that stop at `--proof-limit`. Another 300 stacks have sigmas on
 each side of their limits, to check the refusals.
 The verdicts on 60 stacks that only just meet or miss their target are checked by 70-digit arithmetic.
+
+Small assemblies with gaps are compared with trying every combination too: 1,000 in the search itself,
+and 400 through printed reports. Another 45, of 16 dimensions in 5 gaps, have to be proved cheapest.

@@ -1,6 +1,7 @@
 // tolplan [--proof-limit N] STACK
 //
-// Reads a stack of parts from a JSON file, and prints a tolerance and a process for each dimension.
+// Reads a stack of parts, or an assembly with several gaps, from a JSON file, and prints a
+// tolerance and a process for each dimension.
 import cli
 import io
 import system
