@@ -1,7 +1,12 @@
 # Notes
 
 ## Open questions about the spec
-None.
+- **Is it right that `drawing_step` always rounds up?** The ticket asks for the nearest multiple. But a
+  machined tolerance is already the tightest that its process holds, so a smaller multiple would break
+  rule 1, and rule 9 too if it's 0. Those rules are kept: in steps of 0.005, ±0.0612 becomes ±0.065 and
+  not ±0.06, and ±0.002 becomes ±0.005 and not ±0. Every example in the ticket comes out as it says.
+- **Is it right that purchased parts aren't rounded?** The ticket speaks of the table's tolerances, but
+  rule 2 is kept, so a bearing at +0/-0.008 stays so in steps of 0.005.
 
 ## Rules that must always hold
 1. I'm never told to hold a tolerance that my machines can't hold.
@@ -25,6 +30,12 @@ Those hold for a file with `gaps` too, gap by gap, and so do these:
 13. If it's called cheapest, no choice of processes meets every target for less.
 14. The yields for all gaps at once never promise more than the gaps' own yields guarantee, however
     their misfits overlap.
+
+For a `drawing_step`, in a file of either kind:
+
+15. With a step, every tolerance that I'm told to machine to is a whole number of steps.
+16. A step never changes the processes, the costs, the yields, the verdict or the exit code.
+17. A file with no step gets its tolerances unrounded, in the same report as before there were steps.
 
 ## Other rules that a user would notice
 - A machine holds three sigmas, or its `tightest` if that's wider.
@@ -61,6 +72,8 @@ With `gaps`:
   Such a field comes first, then other faults in the processes and dimensions, then each gap's in
   turn, and last a dimension that's in no gap.
 - A file with both `clearance` and `gaps`, or neither, is refused for that before anything but bad JSON.
+  If it has neither, and has top-level fields that neither kind of file knows, the first is named instead,
+  with a hint if it's close to one that's known.
 - Gaps keep the file's order. Dimensions keep the order of `dimensions`, in every table and list.
 - If any gap is out of reach or too close to call, every dimension is shown at its tightest, and each
   such gap's section says which it is, with advice from its own dimensions. The verdict is "too close
