@@ -1,5 +1,5 @@
 // One dimension of a stack, and the tolerances that may be called for on it.
-import ./lengths { Extent, Length, Variance }
+import ./lengths { Extent, Length, Step, Variance }
 
 pub type Money = Decimal(2)
 pub type Price = Money where 0 <= it <= 1_000_000_000
@@ -28,6 +28,30 @@ pub type Source = made(Offers) | purchased(Purchase)
 pub data Callout { process: Text?, plus: Length, minus: Length, sigma: Extent, cost: Price }
 
 pub fn Callout.variance(self) -> Variance { lengths.variance_of(@sigma) }
+
+// The callout as it goes on a drawing. A machined tolerance is already the tightest that its
+// process holds, so it goes up to a multiple of the step, even if the one below is nearer.
+pub fn Callout.as_drawn(self, drawing_step: Step?) -> Callout {
+  claim result == Callout { ..self, plus: result.plus, minus: result.minus }
+  claim if drawing_step is some(step) and @process is not none {
+    is_rounded_up(result.plus, @plus, step) and is_rounded_up(result.minus, @minus, step)
+  } else {
+    result == self
+  }
+
+  step = drawing_step else return self
+  if @process is none { return self }
+
+  Callout {
+    ..self,
+    plus: Length.units(@plus.units.round_up(step.units)),
+    minus: Length.units(@minus.units.round_up(step.units)),
+  }
+}
+
+spec fn is_rounded_up(rounded: Length, exact: Length, step: Step) -> Bool {
+  rounded.units % step.units == 0 and exact.units <= rounded.units < exact.units + step.units
+}
 
 pub type Dimension {
   pub readonly name: Text,
@@ -84,6 +108,24 @@ pub spec fn is_permitted(source: Source, callout: Callout) -> Bool {
   match source {
     :made(offers) => any offer in offers { is_held(offer, callout) }
     :purchased(part) => is_unaltered(part, callout)
+  }
+}
+
+// Whatever the step, the drawing alters no purchased part, and calls for nothing that a machine
+// can't hold, for no ±0 and for no part of a step.
+pub proof fn drawing_is_safe(dimension: Dimension, callout: Callout, drawing_step: Step?) {
+  require is_permitted(dimension.source, callout)
+  claim match dimension.source {
+    :purchased(part) => is_unaltered(part, callout.as_drawn(drawing_step))
+    :made(offers) => any offer in offers {
+      drawn = callout.as_drawn(drawing_step)
+      drawn.process == offer.process.name
+        and drawn.plus == drawn.minus
+        and drawn.plus > 0
+        and drawn.plus >= offer.process.tightest
+        and drawn.plus.units >= 3 * offer.process.sigma.units
+        and if drawing_step is some(step) { drawn.plus.units % step.units == 0 }
+    }
   }
 }
 

@@ -7,6 +7,9 @@ pub type Length = Decimal(6)
 pub type Offset = Length where -1_000_000 <= it <= 1_000_000
 pub type Extent = Length where 0 <= it <= 1_000_000
 
+// What the tolerances on a drawing are multiples of.
+pub type Step = Length where 0.000001 <= it <= 1_000_000
+
 // The square of a standard deviation, in square millionths of the unit. The variances of
 // independent parts add up, whatever their distributions are.
 pub type Variance = i128 where it >= 0
