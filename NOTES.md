@@ -53,6 +53,7 @@ For a `drawing_step`, in a file of either kind:
 - An unknown field, a repeated name or a number with too many places is refused, and never ignored or
   rounded. Names count as the same if they differ only in spaces at their ends, the kind of space,
   invisible characters or how an accent was typed. Case matters, so D and d are different.
+- A length, including `drawing_step`, may be written in quotes, as in "0.005".
 - An impossible sigma gets one line on standard error, which names its process or dimension in double
   quotes and says what would be accepted. For a purchased part, that includes leaving the sigma out.
 - If several sigmas are impossible, the first such process is named, or else the first such dimension.

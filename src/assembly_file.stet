@@ -1,6 +1,7 @@
 // Reads an assembly from a file that has `gaps`. README.md describes the format.
 import json { Json }
 import ./dimension { Dimension }
+import ./lengths { Step }
 import ./stack { Assembly, Clearance, Effect, Effects, Gap, Gaps, Target }
 import ./stack_file { DimensionEntry, InvalidStack, Name, ProcessEntry, are_listed, invalid }
 
@@ -20,6 +21,7 @@ pub fn has_gaps(bytes: [u8]) -> Bool {
 data AssemblyFile is Json {
   name: Name,
   unit: Name = "mm",
+  drawing_step: Step?,
   target_yield: Target?,
   processes: List<ProcessEntry> = [],
   dimensions: List<DimensionEntry>,
@@ -38,6 +40,7 @@ data GapEntry {
 spec fn AssemblyFile.describes(self, assembly: Assembly) -> Bool {
   assembly.name == @name
     and assembly.unit == @unit
+    and assembly.drawing_step == @drawing_step
     and are_listed(assembly.dimensions, @processes, @dimensions)
     and assembly.gaps.size == @gaps.size
     and every i, entry in @gaps {
@@ -114,7 +117,7 @@ fn assembly_of(file: AssemblyFile) -> Assembly {
     }
   }
 
-  Assembly { name: file.name, unit: file.unit, dimensions, gaps }
+  Assembly { name: file.name, unit: file.unit, dimensions, gaps, drawing_step: file.drawing_step }
 }
 
 fn read_gap(entry: GapEntry, dimensions: [Dimension], fallback: Target?) -> Gap {

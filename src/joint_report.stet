@@ -1,6 +1,5 @@
 // The report on an assembly with gaps. Each gap's figures are worded as a stack's are.
 import unicode
-import ./dimension { Dimension }
 import ./joint_planner { GapOutcome, Outcome, Verdict }
 import ./plan { Plan }
 import ./report as wording { not_a_plan, shows, total_columns, yield_rows }
@@ -14,7 +13,7 @@ pub fn report(assembly: Assembly, outcome: Outcome) -> Text {
       + "\n\n"
       + verdict(outcome.verdict)
       + "\n\n"
-      + dimension_table(assembly.dimensions, outcome.plan)
+      + dimension_table(assembly, outcome.plan)
       + "\nTotal cost  {outcome.plan.cost}\n\n"
       + gap_sections(assembly, outcome).join("\n\n")
       + "\n\nAll gaps at once, at worst\n"
@@ -25,7 +24,7 @@ pub fn report(assembly: Assembly, outcome: Outcome) -> Text {
 
     {verdict(outcome.verdict)}
 
-    {dimension_table(assembly.dimensions, outcome.plan)}
+    {dimension_table(assembly, outcome.plan)}
     Total cost  {outcome.plan.cost}
 
     {gap_sections(assembly, outcome).join("\n\n")}
@@ -72,24 +71,26 @@ fn verdict(kind: Verdict) -> Text {
   }
 }
 
-fn dimension_table(dimensions: [Dimension], plan: Plan) -> Text {
+fn dimension_table(assembly: Assembly, plan: Plan) -> Text {
   claim result.starts_with(
-    unicode.format_table(dimension_rows(dimensions, plan), wording.dimension_columns)
+    unicode.format_table(dimension_rows(assembly, plan), wording.dimension_columns)
   )
 
-  unicode.format_table(dimension_rows(dimensions, plan), wording.dimension_columns)
-    + wording.footnote(dimensions)
+  unicode.format_table(dimension_rows(assembly, plan), wording.dimension_columns)
+    + wording.footnote(assembly.dimensions)
 }
 
-fn dimension_rows(dimensions: [Dimension], plan: Plan) -> List<List<Text>> {
+fn dimension_rows(assembly: Assembly, plan: Plan) -> List<List<Text>> {
   // Each dimension has one row, which shows its own callout, under the right headings.
-  claim result.size == 1 + dimensions.size
+  claim result.size == 1 + assembly.dimensions.size
   claim result[0] == ["Dimension", "Nominal", "Tolerance", "Process", "Cost"]
-  claim every i, dimension in dimensions { shows(result[1 + i], dimension, plan.callouts[i]) }
+  claim every i, dimension in assembly.dimensions {
+    shows(result[1 + i], dimension, plan.callouts[i], assembly.drawing_step)
+  }
 
   var rows: List<List<Text>> = [["Dimension", "Nominal", "Tolerance", "Process", "Cost"]]
-  for i, dimension in dimensions {
-    rows.push(wording.dimension_cells(dimension, plan.callouts[i]))
+  for i, dimension in assembly.dimensions {
+    rows.push(wording.dimension_cells(dimension, plan.callouts[i], assembly.drawing_step))
   }
 
   rows

@@ -71,6 +71,12 @@ test "a gap that's too close to call says so, with the same advice" {
     """)
 }
 
+test "the table for a gap that's too close to call is drawn in steps too" {
+  file = span.replace(`, "grind": 9`, "").replace(`"gaps"`, `"drawing_step": 1000000, "gaps"`)
+  text = report_on(file)
+  expect text.contains("THE TARGET IS TOO CLOSE TO CALL") and text.contains("±1000000   turn")
+}
+
 test "no dimension is blamed in a gap that doesn't vary, even if others do" {
   text = report_on(span.replace(`, "grind": 9`, "").replace(`"max": 1}`, `"max": 0.5}`))
   expect text.starts_with("Bridge\n\nTHE TARGET IS OUT OF REACH")

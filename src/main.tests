@@ -45,6 +45,10 @@ test "a yield that's too close to call is said to be" with scenarios {
     turned = run_command("-", input: file.replace(`, "grind": 9`, ""))
     expect turned.exit_code == 1 and turned.stdout.contains("THE TARGET IS TOO CLOSE TO CALL")
     expect turned.stdout.contains("Most responsible for the spread: beam,")
+
+    stdout = turned.stdout.replace("±300000", "±300006")
+    expect run_command("-", input: with_step(file.replace(`, "grind": 9`, ""), "7"))
+      == CommandResult { exit_code: 1, stdout }
   })
 }
 
@@ -217,6 +221,59 @@ test "a bad file with gaps exits with 2, and names what's at fault" with scenari
   with_tool(() => {
     expect run_command("-", input: golden_text("felt_seal.json").replace(before, after))
       == refusal(message)
+  })
+}
+
+test "a file of either kind is drawn in its steps, and a null step is none" with scenarios {
+  (name, exit_code) = each(
+    ("gearbox_step", u8(0)),
+    ("gearbox_gaps_step", u8(0)),
+    ("pulley_step", u8(0)),
+    ("pulley_null_step", u8(0)),
+    ("valve_step", u8(1)),
+  )
+  with_tool(() => {
+    expect run_command("-", input: golden_text("{name}.json"))
+      == CommandResult { exit_code, stdout: golden_text("{name}.txt") }
+  })
+}
+
+fn with_step(file: [u8], step: Str) -> List<u8> {
+  file.replace(`"processes"`, "\"drawing_step\": {step}, \"processes\"")
+}
+
+test "a coarse step widens each machined tolerance, and changes nothing else" with scenarios {
+  file = each(gearbox, gearbox_gaps)
+  with_tool(() => {
+    stdout = run_command("-", input: file).stdout
+      .replace("±0.075", "±0.14 ")
+      .replace("±0.06", "±0.07")
+      .replace("±0.03", "±0.07")
+      .replace("±0.01", "±0.07")
+    expect run_command("-", input: with_step(file, "0.07"))
+      == CommandResult { exit_code: 0, stdout }
+  })
+}
+
+test "a step may be in quotes, as any other length may" with scenarios {
+  file = golden_text("pulley_step.json").replace("0.01,", `"0.01",`).replace("0.018", `"0.018"`)
+  with_tool(() => {
+    expect run_command("-", input: file).stdout == golden_text("pulley_step.txt")
+  })
+}
+
+test "a step that isn't a length above 0 is refused by name" with scenarios {
+  file = each(gearbox, gearbox_gaps, pulley.bytes)
+  (step, problem) = each(
+    ("0", "must be 0.000001 to 1000000"),
+    ("-0.005", "must be 0.000001 to 1000000"),
+    ("1000000.000001", "must be 0.000001 to 1000000"),
+    ("0.0050001", "must have at most 6 digits after the point"),
+    (`"fine"`, "must be a number"),
+    ("true", "must be a number"),
+  )
+  with_tool(() => {
+    expect run_command("-", input: with_step(file, step)) == refusal("\"drawing_step\": {problem}")
   })
 }
 

@@ -1,7 +1,7 @@
 // The report that the planner reads.
 import unicode
 import ./dimension { Callout, Dimension }
-import ./lengths { Variance, short }
+import ./lengths { Step, Variance, short }
 import ./plan { Plan }
 import ./planner { Outcome, Progress }
 import ./stack { Gap, Margins, Percent, Stack, Target }
@@ -159,7 +159,8 @@ fn dimension_rows(stack: Stack, plan: Plan) -> List<List<Text>> {
   claim result.size == 1 + stack.dimensions.size
   claim result[0] == ["Dimension", "Nominal", "Tolerance", "Process", "Cost", "Variance"]
   claim every i, dimension in stack.dimensions {
-    result[1 + i].size == 6 and shows(result[1 + i], dimension, plan.callouts[i])
+    result[1 + i].size == 6
+      and shows(result[1 + i], dimension, plan.callouts[i], stack.drawing_step)
   }
 
   var rows: List<List<Text>> = [
@@ -167,18 +168,19 @@ fn dimension_rows(stack: Stack, plan: Plan) -> List<List<Text>> {
   ]
   for i, dimension in stack.dimensions {
     callout = plan.callouts[i]
-    rows.push(dimension_cells(dimension, callout) + [share(callout.variance(), plan.variance)])
+    cells = dimension_cells(dimension, callout, stack.drawing_step)
+    rows.push(cells + [share(callout.variance(), plan.variance)])
   }
 
   rows
 }
 
-// The row starts with the dimension's name, nominal, tolerance, process and cost.
-pub spec fn shows(row: [Text], dimension: Dimension, callout: Callout) -> Bool {
+// The row starts with the dimension's name, nominal, tolerance as drawn, process and cost.
+pub spec fn shows(row: [Text], dimension: Dimension, callout: Callout, step: Step?) -> Bool {
   row.size >= 5
     and row[0] == dimension.name
     and row[1] == short(dimension.nominal)
-    and row[2] == tolerance(callout)
+    and row[2] == tolerance(callout.as_drawn(step))
     and (if callout.process is some(process) {
       row[3] == process
     } else {
@@ -187,13 +189,13 @@ pub spec fn shows(row: [Text], dimension: Dimension, callout: Callout) -> Bool {
     and row[4] == callout.cost.text()
 }
 
-pub fn dimension_cells(dimension: Dimension, callout: Callout) -> List<Text> {
-  claim result.size == 5 and shows(result, dimension, callout)
+pub fn dimension_cells(dimension: Dimension, callout: Callout, step: Step?) -> List<Text> {
+  claim result.size == 5 and shows(result, dimension, callout, step)
 
   [
     dimension.name,
     short(dimension.nominal),
-    tolerance(callout),
+    tolerance(callout.as_drawn(step)),
     callout.process else if has_assumed_sigma(dimension) { "purchased*" } else { "purchased" },
     callout.cost.text(),
   ]

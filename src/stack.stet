@@ -1,6 +1,6 @@
 // A stack of parts, and the clearance that it has to end up with.
 import ./dimension { Dimension }
-import ./lengths { Offset }
+import ./lengths { Offset, Step }
 
 pub type Percent = Decimal(5)
 
@@ -21,12 +21,18 @@ pub type Effects = Map<Int, Effect>
 pub data Gap { name: Text, clearance: Clearance, target: Target, effects: Effects }
 
 // Dimensions that are all in one gap, which has the stack's name.
-pub data Stack { unit: Text, dimensions: Dimensions, gap: Gap }
+pub data Stack { unit: Text, dimensions: Dimensions, gap: Gap, drawing_step: Step? = none }
 
 pub type Gaps = List<Gap> where it.size > 0
 
 // Dimensions that may each be in several gaps.
-pub data Assembly { name: Text, unit: Text, dimensions: Dimensions, gaps: Gaps }
+pub data Assembly {
+  name: Text,
+  unit: Text,
+  dimensions: Dimensions,
+  gaps: Gaps,
+  drawing_step: Step? = none,
+}
 
 // How far the average gap is above the clearance's lower limit and below its upper one, in
 // half-millionths of the unit. One of them is negative if the average is outside the clearance.

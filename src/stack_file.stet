@@ -4,7 +4,7 @@ import unicode
 import ./dimension {
   Dimension, Offer, Offers, Price, Process, Purchase, Source, has_possible_sigmas,
 }
-import ./lengths { Extent, Length, short }
+import ./lengths { Extent, Length, Step, short }
 import ./stack { Clearance, Dimensions, Effect, Effects, Gap, Stack, Target }
 
 // Names go into the report as they are, so none may break a line or steer the terminal.
@@ -29,6 +29,7 @@ pub fn as_seen(name: Str) -> Text {
 data StackFile is Json {
   name: Name,
   unit: Name = "mm",
+  drawing_step: Step?,
   clearance: Clearance,
   target_yield: Target,
   processes: List<ProcessEntry> = [],
@@ -68,6 +69,7 @@ type Shop = Map<Text, Process>
 spec fn StackFile.describes(self, stack: Stack) -> Bool {
   stack.gap.name == @name
     and stack.unit == @unit
+    and stack.drawing_step == @drawing_step
     and stack.gap.clearance == @clearance
     and stack.gap.target == @target_yield
     and (every at, entry in @dimensions { stack.gap.effects.get(at) == entry.effect })
@@ -139,7 +141,7 @@ fn stack_of(file: StackFile) -> Stack {
   for at, entry in file.dimensions { effects[at] = entry.effect }
 
   gap = Gap { name: file.name, clearance: file.clearance, target: file.target_yield, effects }
-  Stack { unit: file.unit, dimensions, gap }
+  Stack { unit: file.unit, dimensions, gap, drawing_step: file.drawing_step }
 }
 
 pub fn dimensions_of(processes: [ProcessEntry], entries: [DimensionEntry]) -> Dimensions {
