@@ -224,6 +224,15 @@ test "a bad file with gaps exits with 2, and names what's at fault" with scenari
   })
 }
 
+test "a misspelled clearance or gaps is named, with a hint" with scenarios {
+  with_tool(() => {
+    expect run_command("-", input: pulley.replace("clearance", "clearence"))
+      == refusal("clearence isn't allowed here. Did you mean clearance?")
+    expect run_command("-", input: with_step(gearbox_gaps, "0.005").replace("gaps", "gap"))
+      == refusal("gap isn't allowed here. Did you mean gaps?")
+  })
+}
+
 test "a file of either kind is drawn in its steps, and a null step is none" with scenarios {
   (name, exit_code) = each(
     ("gearbox_step", u8(0)),
