@@ -15,6 +15,8 @@ import subprocess
 from concurrent.futures import ThreadPoolExecutor
 from fractions import Fraction
 
+from drawing_steps import check_with_step
+
 Dimension = collections.namedtuple("Dimension", "name nominal part menu")  # A menu has (cost, sigma) by process.
 Gap = collections.namedtuple("Gap", "name low high target signs")  # A sign is 1 to open, by position.
 
@@ -136,6 +138,7 @@ def check(assembly, proof_limit):
     command = [os.environ["PROGRAM"], *options, "-"]
     run = subprocess.run(command, input=file_of(*assembly), capture_output=True, encoding="utf-8")
     assert run.stderr == "", run.stderr
+    check_with_step(command, file_of(*assembly), run)
     top, *sections, overall = re.split(r"\n\n(?=Gap \d|All gaps at once)", run.stdout)
 
     rows = {row[0]: row[1:] for row in rows_of(top)}

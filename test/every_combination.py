@@ -16,6 +16,8 @@ from concurrent.futures import ThreadPoolExecutor
 from decimal import Decimal
 from fractions import Fraction
 
+from drawing_steps import check_with_step
+
 
 def exact(number):
     return Fraction(str(number))
@@ -182,6 +184,7 @@ def check(stack, proof_limit):
     command = [os.environ["PROGRAM"], *options, "-"]
     run = subprocess.run(command, input=json.dumps(stack), capture_output=True, encoding="utf-8")
     assert run.stderr == "", run.stderr
+    check_with_step(command, json.dumps(stack), run)
     report = run.stdout
     rows = {cells[0]: cells[1:] for cells in (re.split("  +", line) for line in report.splitlines())}
     shop = {process["name"]: process for process in stack["processes"]}
