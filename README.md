@@ -108,6 +108,19 @@ If any gap's target is out of reach or too close to call, every dimension is sho
 that gap's section gives advice from its own dimensions. Resizing a shared dimension would move other
 gaps, so advice on centering lists the gap's machined dimensions that are in no other gap.
 
+## Rounding to a drawing step
+A file of either kind may have a `drawing_step` at its top level, in the file's unit:
+```json
+"drawing_step": 0.005
+```
+- Each machined tolerance in the table is then a whole number of steps, even if a target is out of reach
+  or too close to call. So ±0.0729, ±0.0582 and ±0.0288 become ±0.075, ±0.06 and ±0.03.
+- **It's always rounded up,** even if the multiple below is nearer, since its process can't hold anything
+  tighter. So ±0.0612 becomes ±0.065, and ±0.002 becomes ±0.005.
+- **A purchased part isn't rounded,** and keeps its supplier's tolerance.
+- Nothing else changes. Nominals aren't rounded, and the yields still come from the sigmas.
+- The step is above 0 and at most 1,000,000, with up to six decimal places. A null counts as left out.
+
 ## How it searches
 Python's `statistics.NormalDist`, in a sandbox with no network and none of your files, gives the normal
 yields, and the planner checks each against a formula of its own. From those it finds the *budget*:
@@ -141,10 +154,12 @@ have taken 42.
 ## What's proved, checked and tested
 **Proved,** for any run that prints a report on a file with a `clearance`, and whatever Python answers:
 - The stack that's planned is the one in the file: each name, nominal, effect, sigma, `tightest`,
-  price, `plus` and `minus`, the clearance and the target.
+  price, `plus` and `minus`, the clearance, the target and any drawing step.
 - Each made dimension gets one of its own processes, at its price. Its tolerance is ±3 sigma or that
   process's `tightest`, whichever is wider.
-- Each purchased part keeps its supplier's tolerance.
+- With a step, the table shows that tolerance as the least whole number of steps that's at least as wide,
+  so the machine can still hold it, and it's never ±0. With no step, the table shows it unrounded.
+- Each purchased part keeps its supplier's tolerance, with or without a step.
 - Each sigma that the file gives for a dimension or its processes is within the limits above. Nothing
   is machined to ±0, and every dimension adds to the variance, unless it's a part that's sold at ±0.
 - The total cost and variance are the sums of the dimensions'.
@@ -167,7 +182,7 @@ have taken 42.
 - The assembly that's planned is the one in the file, including each gap's clearance, target and
   dimensions, and the side that each is on.
 - Each dimension gets one process, and the total cost counts it once. All that's proved above of
-  tolerances, purchased parts and sigmas holds.
+  tolerances, steps, purchased parts and sigmas holds.
 - Each gap's margins, variance and floor follow from its own dimensions, with those processes.
 - It's called a plan only if every gap's yield meets its own target.
 - If it's called cheapest, no choice of processes meets every target for less.
@@ -218,3 +233,7 @@ The verdicts on 60 stacks that only just meet or miss their target are checked b
 
 Small assemblies with gaps are compared with trying every combination too: 1,000 in the search itself,
 and 400 through printed reports. Another 45, of 16 dimensions in 5 gaps, have to be proved cheapest.
+
+The proofs hold with any step, but it's only tested that a file gets the same processes, costs, yields,
+verdict and exit code with a step as without. Each of the 800 files above whose printed reports are
+compared with every combination is run again with a step, and only its machined tolerances may differ.
