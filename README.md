@@ -165,11 +165,11 @@ have taken 42.
 - The total cost and variance are the sums of the dimensions'.
 - The average gap, and its distance from each limit, follow from the nominals, their effects, the
   middle of each purchased part's tolerance and the clearance.
-- The floor is Chebyshev's bound for the nearer limit, rounded down. In any batch of assemblies that
-  strays from the average gap no more than the plan's variance says, at least that share fits.
+- The floor is Chebyshev's bound for the nearer limit, rounded down. At least that share fits in any
+  batch whose gaps stray from the planned average no more than the plan's variance says.
 - If a plan is called cheapest, no combination that meets the target costs less.
-- The target is called out of reach only if no combination meets it. If any part varies, a dimension
-  is then named, which varies at least as much, at its best, as any other does at its best.
+- The target is called out of reach only if no combination meets it. If any part varies, the report
+  then names the one that varies most, with each at its best.
 - The report's verdict is the planner's, and that of an unproved plan never has the word "cheapest".
   Each row has its own dimension's name, nominal, tolerance, process and cost, and the total cost and
   both yields are the plan's.
@@ -184,11 +184,10 @@ have taken 42.
 - Each dimension gets one process, and the total cost counts it once. All that's proved above of
   tolerances, steps, purchased parts and sigmas holds.
 - Each gap's margins, variance and floor follow from its own dimensions, with those processes.
-- It's called a plan only if every gap's yield meets its own target.
 - If it's called cheapest, no choice of processes meets every target for less.
-- The verdict is "out of reach" just when some gap is, and a gap is only if no choice of processes meets
-  its target. Its section then says so. If any of its parts varies, it names one of the gap's own
-  dimensions, which varies at least as much, at its best, as any other of them does at its best.
+- A gap is called out of reach only if no choice of processes meets its target. Its section then says
+  so, and so does the verdict, which says it at no other time.
+- If any part in such a gap varies, its section names the one that varies most, with each at its best.
 - The yields for all gaps at once follow the rule above, and the bell curve's isn't below the floor. In
   any batch where each gap's own yield holds, at least that share fits in every gap, however the
   misfits overlap.
@@ -200,11 +199,15 @@ It's also proved that the check of a file's sigmas refuses it just when one of t
 outside those limits. What the refusal says, and which sigma it names, are only tested.
 
 **Where those proofs stop:**
+- Both yields come from the sigmas. Parts that vary more than that can fit less often than even the
+  floor says, though each is within the tolerance shown.
 - "Cheapest" and "out of reach" rest on the checks below, and on two things that are only tested. One
   is that the planner's own formula for the bell curve is right, to two ten-billionths of a point. The
-  other is that, by that formula, more spread never raises a yield to above 50%, or further above it.
+  other is that, by that formula, adding spread never helps a plan to meet a target.
 - A plan that's said to meet the target may fall short of it by less than a billionth of a point.
-- It's only tested that a yield has to be that near to be too close to call.
+- It's only tested that "too close to call" is kept for yields that near to the target.
+- When there's no plan, it's only tested that the table and its yields are the tightest that the shop
+  can do.
 - The report's proofs end at the cells of its tables. Lining them up, and dropping trailing zeros from
   a length, are left to Stet's library.
 - Nothing proves that a good file is accepted, that a run ends with a report, or that the exhaustive
@@ -215,15 +218,17 @@ outside those limits. What the refusal says, and which sigma it names, are only 
   floor. It also matches the planner's own formula to its last printed place, so it's neither too high
   nor too low.
 - The search for the budget starts between a variance that meets the target and one that misses it.
-- The final plan's own yield meets the target, or misses it if it's called out of reach.
+- A plan that you're given meets the target, by its printed yield on a bell curve. A table that's
+  called out of reach or too close to call misses it.
 - The plan that the exhaustive search traces back has the cost that it found, and is within the budget.
-- With `gaps`, those checks are made for every gap, and the plan after swaps is within every budget.
+- With `gaps`, those checks are made for every gap, so it's called a plan only if every gap meets its
+  own target. The plan after swaps is also checked against every budget.
 
 **Only tested:** all that's left above, that the file that's opened is the one that you name, the
 fields' names and defaults, the refusal of other bad input, the exit code when Python crashes, the
 order of tightening and swaps, and the rest of the report, such as its heading, the shares of variance,
-the misfits in a million and the advice on centering. With `gaps`, so are each gap's table of effects,
-the list of dimensions that are in no other gap, and that a table that isn't a plan is the tightest.
+the misfits in a million and the advice on centering. With `gaps`, so are the name, clearance and target
+at the top of each gap's section, its table of effects, and the list of dimensions in no other gap.
 
 Small stacks are compared with trying every combination: 1,500 inside the program, and 400 through its
 printed reports. Those include purchased parts with no sigma, no cost or a zero side, gauge blocks, gaps
