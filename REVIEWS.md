@@ -40,3 +40,58 @@ Each of these is deliberate or documented, but could hurt a user.
 - The program and its file through links, its report piped back in, a full or closed output, no `.foreign`
   folder, an empty environment, and a false `statistics.py` on PYTHONPATH.
 - About 50 larger files, with up to 2,000 dimensions, 60 processes or 667 gaps, in chains, hubs and nests.
+
+## 2027-01-06, at 9395aa2
+A second look, where the review above didn't go. Three small bugs, each a case where the program doesn't do what
+README.md or NOTES.md says. No wrong cost, yield or verdict was found. The bug above is still there.
+
+### Bug: ordinary stacks of 500 dimensions aren't proved cheapest
+- **Input:** a clearance of -1 to 1 and a target of 99.73. The processes are saw, mill, turn, fine turn and grind,
+  with sigmas of 0.1, 0.025, 0.02, 0.01 and 0.003. Each of 500 dimensions has a nominal of 0 and opens the gap. With
+  Python's `r = random.Random(1)`, its costs are `c = r.uniform(1, 5)` and then
+  `{p: round(c := c * r.uniform(1.2, 1.8), 2) for p in processes}`, so each process costs 20% to 80% more than the last.
+- **Right answer:** 6005.43, proved cheapest. README.md says of five processes for each dimension, "Expect a plan
+  that's proved cheapest for 500". `--proof-limit 40000000` gives that answer, in 4.2 seconds.
+- **What it did:** gave 6006.46 in 3.9 seconds, with "a cheaper one may exist". That report is true, but it isn't what
+  README.md promises. Of 18 such stacks, with other clearances and prices, 11 were unproved.
+
+### Bug: a negative sigma is refused with no name, and with the wrong limits
+- **Input:** samples/gearbox.json, with mill's sigma as -0.025, or the front bearing's as -0.018.
+- **Right answer:** a line like the one for a sigma of 0 or 0.18. NOTES.md says that an impossible sigma's line "names its
+  process or dimension in double quotes and says what would be accepted". That's at least 0.000001 for "mill", and
+  0.000001 to 0.06, or none, for "front bearing".
+- **What it did:** exited with 2, and said `"processes[1].sigma": must be 0 to 1000000`, or the same of
+  `"dimensions[2].purchased.sigma"`. But 0 is refused for both, and so is anything above 0.06 for the bearing.
+  A test in src/stack_file.tests expects today's words.
+
+### Bug: a run whose Python is killed can still end with a report
+- **Input:** a stack like the first, with 700 dimensions, and the Python process killed by a signal 0.8 seconds in.
+- **Right answer:** exit code 3 and no report. Rule 8 in NOTES.md says that a crash in Python "gets me an error and
+  never a report".
+- **What it did:** in 2 runs of 11, it printed a report and exited with 0, with a line on standard error that the process
+  was killed. The plan's cost was that of an undisturbed run, so this breaks only the letter of the rule.
+
+### For the owner to decide
+1. **A purchased part with both limits on one side of its nominal can't be entered as it's sold,** such as a dowel at
+   +0.012/+0.004. A `minus` of -0.004 is refused with "must be 0 to 1000000". Dropping the sign plans a different part,
+   and moving the nominal puts figures in the table that aren't the supplier's. README.md doesn't give this limit.
+2. **Pausing a long run for over a minute usually loses it.** With 700 dimensions, after Ctrl-Z and a wait of 65 seconds,
+   8 runs of 10 exited with 3 and "Python didn't answer". README.md doesn't mention a time limit.
+3. **A Python that can't start gives exit code 2, as bad input does,** even with `.foreign` in place, as under
+   `ulimit -n 12`. README.md gives 3 for a Python that failed, and 2 only for the missing folder.
+4. **Unrelated subassemblies are better planned in separate files.** Twelve of them, each with 16 dimensions in 5 gaps and
+   none shared, were proved cheapest in a second in all. In one file they took about 20 seconds, unproved, and cost up
+   to 0.43% more. Up to four in a file were always proved.
+
+### What was tried
+- 300 random stacks of 8 to 30 dimensions, too many to try every combination, against a separate program. The cheapest
+  cost and the cost after tightening agreed, and no swap was left that would save money. Each got the same cost as a
+  file with one gap, with that gap twice and the dimensions shuffled, mirrored, and in a unit a thousand times smaller.
+  Under four small `--proof-limit`s, every plan met its target, and a higher limit never gave a dearer one.
+- 500 files that meet or miss their target by a hundred-millionth of a point or less, each with a `clearance` and with
+  `gaps`, against 60-digit arithmetic. Every verdict was right, including "too close to call".
+- About 130 more odd inputs: exponents, quoted and overflowing numbers, wrong types and signs, and deep nesting.
+- Python killed or hung, the program paused or signaled, 40 runs at once, closed input and error streams, a slow pipe,
+  and odd paths and locales. No process was left behind.
+- About 100 larger files: up to 400 processes for a dimension, 300 gaps on 30 dimensions, 50 gearboxes in one file, and
+  one costly dimension that makes all earlier tightening needless. The slowest took 34 seconds.
