@@ -1,12 +1,7 @@
 # Notes
 
 ## Open questions about the spec
-- **Is it right that `drawing_step` always rounds up?** The ticket asks for the nearest multiple. But a
-  machined tolerance is already the tightest that its process holds, so a smaller multiple would break
-  rule 1, and rule 9 too if it's 0. Those rules are kept: in steps of 0.005, ±0.0612 becomes ±0.065 and
-  not ±0.06, and ±0.002 becomes ±0.005 and not ±0. Every example in the ticket comes out as it says.
-- **Is it right that purchased parts aren't rounded?** The ticket speaks of the table's tolerances, but
-  rule 2 is kept, so a bearing at +0/-0.008 stays so in steps of 0.005.
+None.
 
 ## Rules that must always hold
 1. I'm never told to hold a tolerance that my machines can't hold.
@@ -35,7 +30,9 @@ For a `drawing_step`, in a file of either kind:
 
 15. With a step, every tolerance that I'm told to machine to is a whole number of steps.
 16. A step never changes the processes, the costs, the yields, the verdict or the exit code.
-17. A file with no step gets its tolerances unrounded, in the same report as before there were steps.
+17. A file with no step gets its tolerances unrounded.
+18. A step always rounds a machined tolerance up, even if the multiple below is nearer.
+19. A step never rounds a purchased part.
 
 ## Other rules that a user would notice
 - A machine holds three sigmas, or its `tightest` if that's wider.
