@@ -264,6 +264,18 @@ test "a coarse step widens each machined tolerance, and changes nothing else" wi
   })
 }
 
+test "a plan warns if parts made only to its tolerances would miss a target" with scenarios {
+  (name, file) = each(
+    ("gearbox_coarse_step", with_step(gearbox, "0.1")),
+    ("gearbox_wide_tightest", gearbox.replace("0.025", `0.025, "tightest": 0.15`)),
+    ("gearbox_gaps_coarse_step", with_step(gearbox_gaps, "0.015")),
+  )
+  with_tool(() => {
+    expect run_command("-", input: file)
+      == CommandResult { exit_code: 0, stdout: golden_text("{name}.txt") }
+  })
+}
+
 test "a step may be in quotes, as any other length may" with scenarios {
   file = golden_text("pulley_step.json").replace("0.01,", `"0.01",`).replace("0.018", `"0.018"`)
   with_tool(() => {

@@ -19,3 +19,4 @@ Floor for any distribution  89.32765%  at most 106,724 in a million don't fit
 
 10.45178 points of the yield depend on assuming a bell curve.
 Without it, the target isn't assured.
+Parts machined only to the tolerances shown would yield 99.72613%, so keep to the processes named.
