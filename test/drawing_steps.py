@@ -5,15 +5,18 @@ import re
 import subprocess
 from fractions import Fraction
 
+from drawn_yields import WARNING, check_warnings
+
 STEPS = [0.000001, 0.0001, 0.002, 0.005, 0.007, 0.01, 0.012345, 0.25, 1_000_000]
 
 
 def cells_of(report):
-    return [re.split("  +", line) for line in report.splitlines()]
+    """Leaves out the warnings, which depend on the step."""
+    return [re.split("  +", line) for line in re.sub(WARNING, "", report).splitlines()]
 
 
 def check_with_step(command, text, plain):
-    """Runs the file again with a step. `plain` is its run without one."""
+    """Runs the file again with a step. `plain` is its run without one. Returns the kinds of case that it was."""
     file = json.loads(text, parse_float=Fraction)
     step = random.Random(text).choice(STEPS)
     stepped = json.dumps({**json.loads(text), "drawing_step": step})
@@ -32,3 +35,6 @@ def check_with_step(command, text, plain):
             assert drawn % size == 0 and drawn - size < held[process] <= drawn, step
             expected[at][2] = tolerance
     assert rows == expected, step
+
+    kinds = {"a warning with no step": check_warnings(file, plain), "a warning with a step": check_warnings(file, run)}
+    return [kind for kind, applies in kinds.items() if applies]

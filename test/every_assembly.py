@@ -138,7 +138,7 @@ def check(assembly, proof_limit):
     command = [os.environ["PROGRAM"], *options, "-"]
     run = subprocess.run(command, input=file_of(*assembly), capture_output=True, encoding="utf-8")
     assert run.stderr == "", run.stderr
-    check_with_step(command, file_of(*assembly), run)
+    warnings = check_with_step(command, file_of(*assembly), run)
     top, *sections, overall = re.split(r"\n\n(?=Gap \d|All gaps at once)", run.stdout)
 
     rows = {row[0]: row[1:] for row in rows_of(top)}
@@ -167,9 +167,9 @@ def check(assembly, proof_limit):
         return ["out of reach"] + ["some gaps in reach"] * any(map(any, meets))
     if proof_limit is not None and "a cheaper one may exist" in top:
         assert "cheapest" not in run.stdout
-        return ["not proved"]
+        return warnings + ["not proved"]
     assert "proved to be the cheapest" in top and cost == min(costs)
-    return ["cheapest"] + ["cheapest within a low limit"] * (proof_limit is not None)
+    return warnings + ["cheapest"] + ["cheapest within a low limit"] * (proof_limit is not None)
 
 
 rng = random.Random(1)
@@ -183,4 +183,4 @@ for outcome, (assembly, proof_limit) in zip(checks, cases):
         print(f"With a proof limit of {proof_limit}: {file_of(*assembly)}")
     seen.update(outcome.result())
 
-assert len(seen) == 5 and min(seen.values()) >= 15, f"some kind of case is hardly tested: {seen}"
+assert len(seen) == 6 and min(seen.values()) >= 15, f"some kind of case is hardly tested: {seen}"

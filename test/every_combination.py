@@ -54,7 +54,7 @@ def random_stack(rng):
 
 
 def odd_stack(rng):
-    """A random stack with some figures left out or at their least, and perhaps its average gap on a limit."""
+    """A random stack with some figures left out, wide or at their least, and perhaps its average gap on a limit."""
     stack = random_stack(rng)
     all_perfect = rng.random() < 0.1
     for process in stack["processes"]:
@@ -62,6 +62,8 @@ def odd_stack(rng):
             process["sigma"] = 0.000001
         if rng.random() < 0.3:
             del process["tightest"]
+        elif rng.random() < 0.3:
+            process["tightest"] = rng.randint(100_000, 400_000) / 1e6
     for dimension in stack["dimensions"]:
         if all_perfect or rng.random() < 0.1:
             dimension.pop("costs", None)
@@ -184,7 +186,7 @@ def check(stack, proof_limit):
     command = [os.environ["PROGRAM"], *options, "-"]
     run = subprocess.run(command, input=json.dumps(stack), capture_output=True, encoding="utf-8")
     assert run.stderr == "", run.stderr
-    check_with_step(command, json.dumps(stack), run)
+    warnings = check_with_step(command, json.dumps(stack), run)
     report = run.stdout
     rows = {cells[0]: cells[1:] for cells in (re.split("  +", line) for line in report.splitlines())}
     shop = {process["name"]: process for process in stack["processes"]}
@@ -226,7 +228,7 @@ def check(stack, proof_limit):
         "no spread at all": all(sigma == 0 for _, sigma in picks),
         "an average gap on a limit": min(margins) == 0,
     }
-    return [kind for kind, applies in kinds.items() if applies]
+    return warnings + [kind for kind, applies in kinds.items() if applies]
 
 
 def check_all(cases):
@@ -245,4 +247,4 @@ reached = check_all((random_stack(rng), None) for _ in range(120))["cheapest"]
 assert 30 < reached < 100, f"{reached} of the targets were in reach, so one outcome is hardly tested"
 
 seen = check_all((odd_stack(rng), rng.choice([None, rng.randint(0, 12)])) for _ in range(280))
-assert len(seen) == 10 and min(seen.values()) >= 15, f"some kind of case is hardly tested: {seen}"
+assert len(seen) == 12 and min(seen.values()) >= 15, f"some kind of case is hardly tested: {seen}"
