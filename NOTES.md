@@ -34,6 +34,11 @@ For a `drawing_step`, in a file of either kind:
 18. A step always rounds a machined tolerance up, even if the multiple below is nearer.
 19. A step never rounds a purchased part.
 
+For what a report tells me, in a file of either kind, and gap by gap:
+
+20. I'm warned whenever a plan's machined tolerances, taken as three sigmas, would miss a target. That
+    figure never changes the processes, tolerances, costs, yields, verdict or exit code.
+
 ## Other rules that a user would notice
 - A machine holds three sigmas, or its `tightest` if that's wider.
 - The bell-curve yield is the one that has to meet the target. The floor doesn't steer the plan.

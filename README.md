@@ -74,6 +74,15 @@ Both yields assume that the parts are independent, that the sigmas are right, an
 is centered on its nominal. The floor goes by the nearer limit, so it's cautious for a gap that's off
 center.
 
+A wide `tightest` or a drawing step makes a tolerance more than three sigmas, so parts can be to the
+drawing and still miss the yield. A plan therefore gets a second bell-curve yield, with each machined
+sigma taken as a third of the tolerance shown, rounded up to six places. Purchased parts keep their
+sigmas. If that yield, rounded down, is below the target, the report or the gap's section ends like this:
+
+    Parts machined only to the tolerances shown would yield 92.45074%, so keep to the processes named.
+
+That figure never steers the plan, and only a report that exits with 0 has it.
+
 When the average gap misses the clearance, the report says by how much to move it, and names the
 largest source of spread, which needn't be the size that's wrong. If no part varies, it names no
 dimension, since nothing in the file says which nominal is wrong.
@@ -118,6 +127,7 @@ A file of either kind may have a `drawing_step` at its top level, in the file's 
 - **It's always rounded up,** even if the multiple below is nearer, since its process can't hold anything
   tighter. So ±0.0612 becomes ±0.065, and ±0.002 becomes ±0.005.
 - **A purchased part isn't rounded,** and keeps its supplier's tolerance.
+- A plan gets the warning above if the wider tolerances alone would miss a target.
 - Nothing else changes. Nominals aren't rounded, and the yields still come from the sigmas.
 - The step is above 0 and at most 1,000,000, with up to six decimal places. A null counts as left out.
 

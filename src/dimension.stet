@@ -49,6 +49,17 @@ pub fn Callout.as_drawn(self, drawing_step: Step?) -> Callout {
   }
 }
 
+// The sigma from a shop that works only to the drawing, and takes a machined tolerance as three.
+pub fn Callout.drawn_sigma(self, drawing_step: Step?) -> Length {
+  claim match @process {
+    some(_) => 0 <= 3 * result.units - @as_drawn(drawing_step).plus.units < 3
+    none => result == @sigma
+  }
+
+  if @process is none { return @sigma }
+  Length.units(@as_drawn(drawing_step).plus.units.ceil_div(3))
+}
+
 spec fn is_rounded_up(rounded: Length, exact: Length, step: Step) -> Bool {
   rounded.units % step.units == 0 and exact.units <= rounded.units < exact.units + step.units
 }

@@ -5,8 +5,8 @@ import ./lengths { Variance }
 import ./plan { Cap, Plan, gap_variance, is_choice_for, tightest_is_best }
 import ./prices { Prices }
 import ./reference { clearly_misses, may_meet, spread_never_helps }
-import ./stack { Assembly, Gap, Margins, Target }
-import ./yields { Budget, YieldError, Yields }
+import ./stack { Assembly, Gap, Margins, Percent, Target }
+import ./yields { Budget, YieldError, Yields, is_bell_curve_yield }
 import ./joint_search
 
 pub data Outcome { plan: Plan, verdict: Verdict, gaps: List<GapOutcome> }
@@ -18,7 +18,13 @@ pub type Verdict =
   | out_of_reach         // Some gap is, and the plan is the tightest.
   | too_close_to_call    // The same, but no gap is out of reach.
 
-pub data GapOutcome { variance: Variance, yields: Yields, standing: Standing }
+pub data GapOutcome {
+  variance: Variance,
+  yields: Yields,
+  // For parts made only to the tolerances shown, or none if there's no plan.
+  drawn_yield: Percent?,
+  standing: Standing,
+}
 
 // The culprit is the position of the dimension that varies most in the gap, with all at their best.
 pub type Standing = met | out_of_reach(culprit: Size) | too_close_to_call(culprit: Size)
@@ -72,6 +78,18 @@ pub fn plan_for(assembly: Assembly, proof_limit: Size) -> Outcome {
       own.variance == gap_variance(gap, result.plan.callouts)
         and own.yields.are_for(gap.margins(assembly.dimensions), own.variance)
         and (own.yields.normal >= gap.target) == (own.standing is :met)
+    }
+  }
+
+  // Every gap of a plan, and no other, has a yield for the tolerances that are shown.
+  claim if succeeds {
+    every g, gap in assembly.gaps {
+      own = result.gaps[g]
+      (own.drawn_yield is none) == (result.verdict is :out_of_reach | :too_close_to_call)
+        and if own.drawn_yield is some(drawn) {
+          variance = result.plan.drawn_variance_in(gap, assembly.drawing_step)
+          is_bell_curve_yield(drawn, gap.margins(assembly.dimensions), variance)
+        }
     }
   }
 
@@ -140,9 +158,10 @@ pub fn plan_for(assembly: Assembly, proof_limit: Size) -> Outcome {
     search(dimensions, gaps, budgets, proof_limit)
   }
 
+  has_plan = verdict is not :out_of_reach | :too_close_to_call
   var outcomes = List<GapOutcome>()
   for g, gap in gaps {
-    outcomes.push(confirmed(gap, dimensions, plan, standings[g]))
+    outcomes.push(confirmed(assembly, gap, plan, standings[g], has_plan))
   }
 
   Outcome { plan, verdict, gaps: outcomes }
@@ -304,10 +323,22 @@ fn search(
 }
 
 // The searches went by the budgets alone, so ask about the plan itself before promising anything.
-fn confirmed(gap: Gap, dimensions: [Dimension], plan: Plan, standing: Standing) -> GapOutcome {
-  variance = plan.variance_in(gap)
-  figures = yields.at(gap.margins(dimensions), variance)
+fn confirmed(
+  assembly: Assembly,
+  gap: Gap,
+  plan: Plan,
+  standing: Standing,
+  has_plan: Bool,
+) -> GapOutcome {
+  (margins, variance) = (gap.margins(assembly.dimensions), plan.variance_in(gap))
+  figures = yields.at(margins, variance)
   if (figures.normal >= gap.target) != (standing is :met) { fail YieldError.inconsistent }
 
-  GapOutcome { variance, yields: figures, standing }
+  drawn_yield: Percent? = if has_plan {
+    yields.at(margins, plan.drawn_variance_in(gap, assembly.drawing_step)).normal
+  } else {
+    none
+  }
+
+  GapOutcome { variance, yields: figures, drawn_yield, standing }
 }

@@ -174,9 +174,12 @@ fn gap_yields(gap: Gap, own: GapOutcome) -> Text {
     == unicode.format_table(yield_rows(own.yields.normal, "about", own.yields.floor), total_columns)
       + "\n"
       + wording.bell_curve_note(gap.target, own.yields)
+      + wording.drawing_warning(gap.target, own.drawn_yield)
 
   rows = yield_rows(own.yields.normal, "about", own.yields.floor)
-  "{unicode.format_table(rows, total_columns)}\n{wording.bell_curve_note(gap.target, own.yields)}"
+  note = wording.bell_curve_note(gap.target, own.yields)
+  warning = wording.drawing_warning(gap.target, own.drawn_yield)
+  "{unicode.format_table(rows, total_columns)}\n{note}{warning}"
 }
 
 fn overall_rows(gaps: [GapOutcome]) -> List<List<Text>> {

@@ -41,6 +41,12 @@ test "advice on centering lists the gap's own machined dimensions, in the order 
   expect text.count("THIS GAP") == 1
 }
 
+test "with no plan, even a gap that's in reach gets no warning about its tolerances" {
+  coarse = gearbox.replace(`"gaps"`, `"drawing_step": 1, "gaps"`)
+  expect report_on(coarse).count("Parts machined") == 3
+  expect report_on(coarse.replace("92", "93")).count("Parts machined") == 0
+}
+
 // Turning gives the span a yield of 94.99999999994%.
 const span = `{"name": "Bridge", "target_yield": 95, "processes": [{"name": "turn", "sigma": 100000}, {"name": "grind", "sigma": 1}], "dimensions": [{"name": "beam", "nominal": 0, "costs": {"turn": 1, "grind": 9}}, {"name": "block", "nominal": 1, "purchased": {"plus": 0, "minus": 0}}], "gaps": [{"name": "span", "clearance": {"min": -195996.398453, "max": 195996.398454}, "opens": ["beam"]}, {"name": "step", "clearance": {"min": 0, "max": 1}, "opens": ["block"]}]}`
 

@@ -14,7 +14,7 @@ pub type Step = Length where 0.000001 <= it <= 1_000_000
 // independent parts add up, whatever their distributions are.
 pub type Variance = i128 where it >= 0
 
-pub fn variance_of(sigma: Extent) -> Variance {
+pub fn variance_of(sigma: Length) -> Variance {
   claim result == sigma.units * sigma.units
 
   i128(sigma.units) * sigma.units

@@ -251,14 +251,26 @@ fn with_step(file: [u8], step: Str) -> List<u8> {
   file.replace(`"processes"`, "\"drawing_step\": {step}, \"processes\"")
 }
 
-test "a coarse step widens each machined tolerance, and changes nothing else" with scenarios {
+test "a coarse step widens each machined tolerance, warns of it and changes nothing else"
+    with scenarios {
   file = each(gearbox, gearbox_gaps)
   with_tool(() => {
-    stdout = run_command("-", input: file).stdout
+    widened = run_command("-", input: file).stdout
       .replace("±0.075", "±0.14 ")
       .replace("±0.06", "±0.07")
       .replace("±0.03", "±0.07")
       .replace("±0.01", "±0.07")
+
+    // Each gap's section ends with this line. The first gap is the same in both files.
+    last_line = "Without it, the target isn't assured."
+    var stdout = "", drawn_yields: List<Text> = ["95.22025", "97.03085", "88.63910"]
+    for line in widened.lines() {
+      stdout.add("{line}\n")
+      if line != last_line { continue }
+      stdout.add("Parts machined only to the tolerances shown would yield ")
+      stdout.add("{drawn_yields.remove(0)}%, so keep to the processes named.\n")
+    }
+
     expect run_command("-", input: with_step(file, "0.07"))
       == CommandResult { exit_code: 0, stdout }
   })

@@ -1,6 +1,6 @@
 // A choice of callout for every dimension, with the totals that follow from it.
 import ./dimension { Callout, Dimension, Money }
-import ./lengths { Variance }
+import ./lengths { Step, Variance }
 import ./stack { Gap }
 
 pub type Plan {
@@ -63,6 +63,23 @@ pub fn Plan.variance_in(self, gap: Gap) -> Variance {
   var total: Variance = 0
   for at, callout in @callouts {
     if gap.effects.has(at) { total += callout.variance() }
+  }
+
+  total
+}
+
+// The gap's variance if its parts are machined only to the tolerances that are shown.
+pub fn Plan.drawn_variance_in(self, gap: Gap, drawing_step: Step?) -> Variance {
+  claim result == range_list(0, @callouts.size).sum(at => {
+    sigma = if gap.effects.has(at) { @callouts[at].drawn_sigma(drawing_step).units } else { 0 }
+    sigma * sigma
+  })
+
+  var total: Variance = 0
+  for at, callout in @callouts {
+    if gap.effects.has(at) {
+      total += lengths.variance_of(callout.drawn_sigma(drawing_step))
+    }
   }
 
   total

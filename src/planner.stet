@@ -5,11 +5,17 @@ import ./lengths { Variance }
 import ./plan { Plan, is_choice_for, total_variance }
 import ./reference { clearly_misses, may_meet, spread_never_helps }
 import ./search
-import ./stack { Stack }
-import ./yields { Budget, YieldError, Yields }
+import ./stack { Percent, Stack }
+import ./yields { Budget, YieldError, Yields, is_bell_curve_yield }
 
-// `budget` is none if no variance meets the target.
-pub data Outcome { plan: Plan, yields: Yields, budget: Budget?, verdict: Verdict }
+pub data Outcome {
+  plan: Plan,
+  yields: Yields,
+  // For parts made only to the tolerances shown, or none if there's no plan.
+  drawn_yield: Percent?,
+  budget: Budget?,  // This is none if no variance meets the target.
+  verdict: Verdict,
+}
 
 pub type Verdict =
   | cheapest(Progress)
@@ -63,6 +69,16 @@ pub fn plan_for(stack: Stack, proof_limit: Size) -> Outcome {
         == (result.verdict is :out_of_reach(_) | :too_close_to_call(_))
   }
 
+  // Every plan, and nothing else, has a yield for the tolerances that are shown.
+  claim if succeeds {
+    (result.drawn_yield is none) == (result.verdict is :out_of_reach(_) | :too_close_to_call(_))
+  }
+
+  claim if succeeds and result.drawn_yield is some(drawn) {
+    variance = result.plan.drawn_variance_in(stack.gap, stack.drawing_step)
+    is_bell_curve_yield(drawn, stack.margins(), variance)
+  }
+
   claim if succeeds {
     is_justified(stack.dimensions, result.budget, result.plan, result.verdict)
   }
@@ -91,11 +107,16 @@ pub fn plan_for(stack: Stack, proof_limit: Size) -> Outcome {
 
   // The search went by the budget alone, so ask about the plan itself before promising anything.
   figures = yields.at(margins, plan.variance)
-  if (figures.normal < stack.gap.target) != (verdict is :out_of_reach(_) | :too_close_to_call(_)) {
-    fail YieldError.inconsistent
+  has_plan = verdict is not :out_of_reach(_) | :too_close_to_call(_)
+  if (figures.normal >= stack.gap.target) != has_plan { fail YieldError.inconsistent }
+
+  drawn_yield: Percent? = if has_plan {
+    yields.at(margins, plan.drawn_variance_in(stack.gap, stack.drawing_step)).normal
+  } else {
+    none
   }
 
-  Outcome { plan, yields: figures, budget, verdict }
+  Outcome { plan, yields: figures, drawn_yield, budget, verdict }
 }
 
 spec fn is_justified(

@@ -19,8 +19,10 @@ pub fn report(stack: Stack, outcome: Outcome) -> Text {
       + totals(outcome)
       + "\n"
       + bell_curve_note(stack.gap.target, outcome.yields)
+      + drawing_warning(stack.gap.target, outcome.drawn_yield)
       + "\n"
 
+  warning = drawing_warning(stack.gap.target, outcome.drawn_yield)
   """
     {heading(stack.gap, stack.dimensions, stack.unit)}
 
@@ -28,7 +30,7 @@ pub fn report(stack: Stack, outcome: Outcome) -> Text {
 
     {dimension_table(stack, outcome)}
     {totals(outcome)}
-    {bell_curve_note(stack.gap.target, outcome.yields)}
+    {bell_curve_note(stack.gap.target, outcome.yields)}{warning}
 
     """
 }
@@ -256,6 +258,21 @@ pub fn bell_curve_note(target: Target, yields: Yields) -> Text {
   if yields.normal < target { return reliance }
   if yields.floor < target { return "{reliance}\nWithout it, the target isn't assured." }
   "{reliance}\nThe target is met even without it, if the parts are independent."
+}
+
+// A line to add after the bell curve's note, or nothing if the tolerances shown are enough.
+pub fn drawing_warning(target: Target, drawn_yield: Percent?) -> Text {
+  claim if drawn_yield is some(drawn) and drawn < target {
+    result.starts_with("\nParts machined only to the tolerances shown would yield {drawn}%")
+  } else {
+    result == ""
+  }
+
+  drawn = drawn_yield else return ""
+  if drawn >= target { return "" }
+
+  "\nParts machined only to the tolerances shown would yield {drawn}%, "
+    + "so keep to the processes named."
 }
 
 // Rounded up, as the yields are rounded down.

@@ -103,6 +103,27 @@ test "parts that don't vary owe nothing to the bell curve, even with the gap on 
   expect text.contains("\n0.00000 points of the yield") and text.contains("is met even without it")
 }
 
+// A shaft that's turned with a sigma of 0.01, and called out at no less than `tightest`.
+fn shaft(tightest: Str, target: Str) -> Text {
+  `{"name": "Shaft", "clearance": {"min": -0.3, "max": 0.3}, "target_yield": TARGET, "processes": [{"name": "turn", "sigma": 0.01, "tightest": TIGHTEST}], "dimensions": [{"name": "shaft", "nominal": 0, "effect": "opens", "costs": {"turn": 1}}]}`
+    .replace("TIGHTEST", tightest)
+    .replace("TARGET", target)
+}
+
+test "tolerances that just meet the target get no warning, and a third of each is rounded up" {
+  expect not report_on(shaft("0.3", "99.73002")).contains("Parts machined")
+  expect report_on(shaft(each("0.3", "0.299998"), "99.73003")).contains("would yield 99.73002%,")
+  expect not report_on(shaft("0.299997", "99.73003")).contains("Parts machined")
+}
+
+test "a third of a tolerance can be more than any sigma in a file" {
+  file = shaft("0", `60, "drawing_step": 999999.999999`)
+    .replace("0.01", "1000000")
+    .replace("0.3", "1000000")
+  text = report_on(file)
+  expect text.contains("±3999999.999996") and text.contains("would yield 54.67452%,")
+}
+
 // A float has too few digits for this.
 test "the average gap is printed exactly, however large it is" {
   expect gap_text(4_000_000_000_000_003) == "2000000000.0000015"
