@@ -207,6 +207,14 @@ test "a file with gaps gets its exact report, and exits with 1 if any is out of 
   })
 }
 
+test "a guessed sigma assures no target without the bell curve" with scenarios {
+  name = each("shim", "fixture")
+  with_tool(() => {
+    expect run_command("-", input: golden_text("{name}.json"))
+      == CommandResult { exit_code: 0, stdout: golden_text("{name}.txt") }
+  })
+}
+
 test "a bad file with gaps exits with 2, and names what's at fault" with scenarios {
   (before, after, message) = each(
     (`["bearing"]`, `["bearing", "shaft"]`, `the gap "end play" names the dimension "shaft" twice`),
