@@ -1,5 +1,6 @@
 // The report on an assembly with gaps. Each gap's figures are worded as a stack's are.
 import unicode
+import ./dimension { Dimension }
 import ./joint_planner { GapOutcome, Outcome, Verdict }
 import ./plan { Plan }
 import ./report as wording { not_a_plan, shows, total_columns, yield_rows }
@@ -106,14 +107,14 @@ fn gap_sections(assembly: Assembly, outcome: Outcome) -> List<Text> {
 fn gap_section(assembly: Assembly, outcome: Outcome, g: Int) -> Text {
   // It has this gap's own shortfall and yields.
   claim result.contains(shortfall(assembly, assembly.gaps[g], outcome.plan, outcome.gaps[g]))
-  claim result.ends_with(gap_yields(assembly.gaps[g], outcome.gaps[g]))
+  claim result.ends_with(gap_yields(assembly.gaps[g], assembly.dimensions, outcome.gaps[g]))
 
   (gap, own) = (assembly.gaps[g], outcome.gaps[g])
   """
     Gap {g + 1} of {assembly.gaps.size}: {wording.heading(gap, assembly.dimensions, assembly.unit)}
 
     {shortfall(assembly, gap, outcome.plan, own)}{effect_table(assembly, gap, outcome.plan, own)}
-    {gap_yields(gap, own)}
+    {gap_yields(gap, assembly.dimensions, own)}
     """
 }
 
@@ -169,15 +170,15 @@ fn effect_table(assembly: Assembly, gap: Gap, plan: Plan, own: GapOutcome) -> Te
   unicode.format_table(rows, [:left, :left, :right])
 }
 
-fn gap_yields(gap: Gap, own: GapOutcome) -> Text {
+fn gap_yields(gap: Gap, dimensions: [Dimension], own: GapOutcome) -> Text {
   claim result
     == unicode.format_table(yield_rows(own.yields.normal, "about", own.yields.floor), total_columns)
       + "\n"
-      + wording.bell_curve_note(gap.target, own.yields)
+      + wording.bell_curve_note(gap, dimensions, own.yields)
       + wording.drawing_warning(gap.target, own.drawn_yield)
 
   rows = yield_rows(own.yields.normal, "about", own.yields.floor)
-  note = wording.bell_curve_note(gap.target, own.yields)
+  note = wording.bell_curve_note(gap, dimensions, own.yields)
   warning = wording.drawing_warning(gap.target, own.drawn_yield)
   "{unicode.format_table(rows, total_columns)}\n{note}{warning}"
 }

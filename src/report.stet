@@ -18,7 +18,7 @@ pub fn report(stack: Stack, outcome: Outcome) -> Text {
       + "\n"
       + totals(outcome)
       + "\n"
-      + bell_curve_note(stack.gap.target, outcome.yields)
+      + bell_curve_note(stack.gap, stack.dimensions, outcome.yields)
       + drawing_warning(stack.gap.target, outcome.drawn_yield)
       + "\n"
 
@@ -30,7 +30,7 @@ pub fn report(stack: Stack, outcome: Outcome) -> Text {
 
     {dimension_table(stack, outcome)}
     {totals(outcome)}
-    {bell_curve_note(stack.gap.target, outcome.yields)}{warning}
+    {bell_curve_note(stack.gap, stack.dimensions, outcome.yields)}{warning}
 
     """
 }
@@ -246,18 +246,34 @@ pub fn yield_rows(normal: Percent, hedge: Str, floor: Percent) -> List<List<Text
   ]
 }
 
-pub fn bell_curve_note(target: Target, yields: Yields) -> Text {
+pub fn bell_curve_note(gap: Gap, dimensions: [Dimension], yields: Yields) -> Text {
+  // The floor assures the target only if it rests on no guess.
   claim result.ends_with("is met even without it, if the parts are independent.")
-    == (yields.floor >= target)
+    == (yields.floor >= gap.target and are_sigmas_known(gap, dimensions))
 
   // The reader is told how much rests on the bell curve, and warned if the target does.
   claim result.starts_with("{yields.normal - yields.floor} points of the yield depend on")
-  claim if yields.floor < target <= yields.normal { result.ends_with("the target isn't assured.") }
+  claim if yields.floor < gap.target <= yields.normal {
+    result.ends_with("the target isn't assured.")
+  }
+
+  claim if yields.floor >= gap.target and not are_sigmas_known(gap, dimensions) {
+    result.ends_with("the target isn't assured until the sigmas marked * are measured.")
+  }
 
   reliance = "{yields.normal - yields.floor} points of the yield depend on assuming a bell curve."
-  if yields.normal < target { return reliance }
-  if yields.floor < target { return "{reliance}\nWithout it, the target isn't assured." }
+  if yields.normal < gap.target { return reliance }
+  if yields.floor < gap.target { return "{reliance}\nWithout it, the target isn't assured." }
   "{reliance}\nThe target is met even without it, if the parts are independent."
+}
+
+// The file gives a sigma for each of the gap's parts that can vary.
+spec fn are_sigmas_known(gap: Gap, dimensions: [Dimension]) -> Bool {
+  every at, dimension in dimensions {
+    if gap.effects.has(at) and dimension.source is :purchased(part) {
+      part.sigma is not none or (part.plus == 0 and part.minus == 0)
+    }
+  }
 }
 
 // A line to add after the bell curve's note, or nothing if the tolerances shown are enough.
