@@ -38,6 +38,7 @@ For what a report tells me, in a file of either kind, and gap by gap:
 
 20. I'm warned whenever a plan's machined tolerances, taken as three sigmas, would miss a target. That
     figure never changes the processes, tolerances, costs, yields, verdict or exit code.
+21. I'm never told that a target is met without a bell curve when that rests on a guessed sigma.
 
 ## Other rules that a user would notice
 - A machine holds three sigmas, or its `tightest` if that's wider.

@@ -62,7 +62,8 @@ folder, the program can't start, and exits with 2.
 - `costs` lists the processes that can make a dimension, each with its price for that dimension.
 - A `purchased` part has its supplier's `plus` and `minus`, and is taken to average the middle of
   them. Its `cost` may be left out. So may its `sigma`, which is then a sixth of the band,
-  rounded up to six places.
+  rounded up to six places. That's a guess unless the band is 0, so if the gap's floor meets its target,
+  the report says that the target isn't assured until the sigmas marked * are measured.
 - A sigma that can't be true is bad input. A process's must be at least 0.000001, even if it has a
   `tightest` or nothing uses it.
 - A part's *band* is its `plus` and `minus` added together. If you give its sigma, that can be at most

@@ -264,7 +264,21 @@ pub fn bell_curve_note(gap: Gap, dimensions: [Dimension], yields: Yields) -> Tex
   reliance = "{yields.normal - yields.floor} points of the yield depend on assuming a bell curve."
   if yields.normal < gap.target { return reliance }
   if yields.floor < gap.target { return "{reliance}\nWithout it, the target isn't assured." }
+  if rests_on_a_guess(gap, dimensions) {
+    return "{reliance}\nWithout it, the target isn't assured until the sigmas marked * are measured."
+  }
+
   "{reliance}\nThe target is met even without it, if the parts are independent."
+}
+
+// A part at ±0 can't vary, so its sigma is no guess even if it's left out.
+fn rests_on_a_guess(gap: Gap, dimensions: [Dimension]) -> Bool {
+  for at, dimension in dimensions {
+    :purchased(part) = dimension.source else continue
+    if gap.effects.has(at) and part.sigma is none and part.band() > 0 { return true }
+  }
+
+  false
 }
 
 // The file gives a sigma for each of the gap's parts that can vary.

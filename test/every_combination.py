@@ -165,8 +165,10 @@ def check_totals(stack, report, rows, cost, normal, floor):
 
     target = exact(stack["target_yield"])
     assert exact(re.search(r"(\S+) points of the yield", report)[1]) == shown_normal - shown_floor
-    assert ("is met even without it" in report) == (floor >= target)
-    assert ("isn't assured" in report) == (floor < target <= shown_normal)
+    is_guess = any("sigma" not in part and part["plus"] + part["minus"] > 0 for part in purchased_parts(stack))
+    assert ("is met even without it" in report) == (floor >= target and not is_guess)
+    assert ("isn't assured until the sigmas marked * are measured." in report) == (floor >= target and is_guess)
+    assert ("isn't assured." in report) == (floor < target <= shown_normal)
 
 
 def check_shortfall(margins, menus, picks, report):
@@ -222,6 +224,7 @@ def check(stack, proof_limit):
         verdict: True,
         "cheapest within a low limit": verdict == "cheapest" and proof_limit is not None,
         "a part with no sigma": any("sigma" not in part for part in parts),
+        "a floor that meets the target on a guess": "are measured" in report,
         "a part with no cost": any("cost" not in part for part in parts),
         "a part with one zero side": any((part["plus"] == 0) != (part["minus"] == 0) for part in parts),
         "a sigma of 0 among others": any(s == 0 for _, s in picks) and any(s > 0 for _, s in picks),
@@ -247,4 +250,4 @@ reached = check_all((random_stack(rng), None) for _ in range(120))["cheapest"]
 assert 30 < reached < 100, f"{reached} of the targets were in reach, so one outcome is hardly tested"
 
 seen = check_all((odd_stack(rng), rng.choice([None, rng.randint(0, 12)])) for _ in range(280))
-assert len(seen) == 12 and min(seen.values()) >= 15, f"some kind of case is hardly tested: {seen}"
+assert len(seen) == 13 and min(seen.values()) >= 15, f"some kind of case is hardly tested: {seen}"
