@@ -32,7 +32,7 @@ test "advice on centering lists the gap's own machined dimensions, in the order 
     THIS GAP'S TARGET IS OUT OF REACH.
     The average gap isn't inside the clearance, and no tolerance can mend that.
     Most responsible for the spread: front bearing, with 43.3% of the variance.
-    It's purchased, so only a different part can improve it.
+    Check the nominal sizes before changing any part or process.
     Changing a nominal size to narrow the gap by 1 mm would center it.
     Machined dimensions that are in no other gap: housing depth, cover spigot.
 

@@ -215,6 +215,13 @@ test "a guessed sigma assures no target without the bell curve" with scenarios {
   })
 }
 
+test "a mistyped nominal isn't answered by advice to replace a good part" with scenarios {
+  with_tool(() => {
+    expect run_command("-", input: gearbox.replace("7.93", "79.3"))
+      == CommandResult { exit_code: 1, stdout: golden_text("gearbox_mistyped.txt") }
+  })
+}
+
 test "a bad file with gaps exits with 2, and names what's at fault" with scenarios {
   (before, after, message) = each(
     (`["bearing"]`, `["bearing", "shaft"]`, `the gap "end play" names the dimension "shaft" twice`),

@@ -16,7 +16,7 @@ Clearance 0.001 to 0.005 in, average gap -0.002 in, target yield 99%
 THIS GAP'S TARGET IS OUT OF REACH.
 The average gap isn't inside the clearance, and no tolerance can mend that.
 Most responsible for the spread: slot, with 50.0% of the variance.
-Its best process, grind, is already in use.
+Check the nominal sizes before changing any part or process.
 Changing a nominal size to widen the gap by 0.005 in would center it.
 Machined dimensions that are in no other gap: none.
 
