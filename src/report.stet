@@ -114,6 +114,12 @@ pub const not_a_plan = "Below is the tightest that the shop can do. It isn't a p
 pub fn blame(margins: Margins, name: Str, callout: Callout, variance: Variance) -> Text {
   claim if variance > 0 { result.contains("Most responsible for the spread: {name},") }
 
+  // No part or process can bring the average inside the clearance. So the only advice after the
+  // largest spread is to check the sizes, and that's said at no other time.
+  claim result.ends_with(
+    "of the variance.\nCheck the nominal sizes before changing any part or process.\n"
+  ) == (variance > 0 and (margins.lower <= 0 or margins.upper <= 0))
+
   outside = if margins.nearest() > 0 {
     ""
   } else {
