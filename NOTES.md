@@ -44,9 +44,7 @@ For what a report tells me, in a file of either kind, and gap by gap:
 - A machine holds three sigmas, or its `tightest` if that's wider.
 - The bell-curve yield is the one that has to meet the target. The floor doesn't steer the plan.
 - The floor is plain Chebyshev, by the nearer limit, even if the gap is off center.
-- When the average gap misses the clearance, the report says by how much to move it, and names the
-  largest source of spread. If no part varies, it names none, since nothing in the file says which
-  nominal is wrong.
+- In advice on a target that's missed, an average gap that's on a limit isn't inside the clearance.
 - Yields are rounded down to five places, and misfits per million are rounded up. A gap that's exactly
   on a limit fits.
 - A plan meets the target if its printed yield does. That comes from a float, so the true yield can be

@@ -85,8 +85,9 @@ sigmas. If that yield, rounded down, is below the target, the report or the gap'
 That figure never steers the plan, and only a report that exits with 0 has it.
 
 When the average gap misses the clearance, the report says by how much to move it, and names the
-largest source of spread, which needn't be the size that's wrong. If no part varies, it names no
-dimension, since nothing in the file says which nominal is wrong.
+largest source of spread, which needn't be the size that's wrong. So it then says to check the nominal
+sizes before changing any part or process. If no part varies, it has neither of those two lines, since
+nothing in the file says which nominal is wrong.
 
 ## Several gaps that share dimensions
 In place of `clearance`, a file may have `gaps`, as samples/gearbox_gaps.json does:

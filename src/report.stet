@@ -120,7 +120,8 @@ pub fn blame(margins: Margins, name: Str, callout: Callout, variance: Variance) 
     "of the variance.\nCheck the nominal sizes before changing any part or process.\n"
   ) == (variance > 0 and (margins.lower <= 0 or margins.upper <= 0))
 
-  outside = if margins.nearest() > 0 {
+  is_inside = margins.nearest() > 0
+  outside = if is_inside {
     ""
   } else {
     "The average gap isn't inside the clearance, and no tolerance can mend that.\n"
@@ -129,9 +130,12 @@ pub fn blame(margins: Margins, name: Str, callout: Callout, variance: Variance) 
   if variance == 0 { return outside }
 
   part = share(callout.variance(), variance)
-  remedy = match callout.process {
-    some(process) => "Its best process, {process}, is already in use."
-    none => "It's purchased, so only a different part can improve it."
+  remedy = if not is_inside {
+    "Check the nominal sizes before changing any part or process."
+  } else if callout.process is some(process) {
+    "Its best process, {process}, is already in use."
+  } else {
+    "It's purchased, so only a different part can improve it."
   }
 
   "{outside}Most responsible for the spread: {name}, with {part} of the variance.\n{remedy}\n"
