@@ -239,6 +239,34 @@ test "a bad file with gaps exits with 2, and names what's at fault" with scenari
   })
 }
 
+test "a field that's given twice is refused with its gap's name" with scenarios {
+  file = gearbox_gaps.replace(`["wall rib"]`, `["wall rib"], "closes": ["spacer"]`)
+  with_tool(() => {
+    expect run_command("-", input: file)
+      == refusal(`the gap "gear to wall" can't be read: "gaps[1].closes": appears twice`)
+  })
+}
+
+test "in a file of either kind, a repeated or unreadable field gets its dimension's first name"
+    with scenarios {
+  sample = each(gearbox, gearbox_gaps)
+  (file, problem) = each(
+    (sample.replace(`"saw": 0.4`, `"saw": 0.4, "saw": 3`), "appears twice"),
+    (sample.replace("7.93", `7.93, "name": "shim"`), "appears twice"),
+    (sample.replace("0.4", "3.001"), "must have at most 2 digits after the point"),
+    (
+      sample.replace("0.4", "3.001").replace("2.9}", `2.9}, "nominal": 8`),
+      "must have at most 2 digits after the point",
+    ),
+  )
+  with_tool(() => {
+    result = run_command("-", input: file)
+    expect result.exit_code == 2 and result.stdout == ""
+    expect result.stderr.starts_with(`tolplan: the dimension "spacer" can't be read: `)
+    expect result.stderr.ends_with(": {problem}\n")
+  })
+}
+
 test "a misspelled clearance or gaps is named, with a hint" with scenarios {
   with_tool(() => {
     expect run_command("-", input: pulley.replace("clearance", "clearence"))
