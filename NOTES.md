@@ -54,6 +54,9 @@ For what a report tells me, in a file of either kind, and gap by gap:
 - An unknown field, a repeated name or a number with too many places is refused, and never ignored or
   rounded. Names count as the same if they differ only in spaces at their ends, the kind of space,
   invisible characters or how an accent was typed. Case matters, so D and d are different.
+- In a file of either kind, a field that's repeated or can't be read, inside a gap or dimension, gets that
+  gap's or dimension's name in double quotes, if its `name` is text. If `name` is repeated, the first is
+  used. A file that isn't JSON at all gets a line and column instead.
 - A length, including `drawing_step`, may be written in quotes, as in "0.005".
 - An impossible sigma gets one line on standard error, which names its process or dimension in double
   quotes and says what would be accepted. For a purchased part, that includes leaving the sigma out.
@@ -70,9 +73,9 @@ With `gaps`:
   unknown dimension. A gap may have the same name as a dimension.
 - A `clearance`, `gaps` or `effect` that's null still counts as given. A `target_yield` that's null
   counts as left out. The file's `target_yield` is held to its limits even if no gap uses it.
-- A refusal names the gap or dimension at fault in double quotes, even for a field that can't be read.
-  Such a field comes first, then other faults in the processes and dimensions, then each gap's in
-  turn, and last a dimension that's in no gap.
+- A refusal names the gap or dimension at fault in double quotes. A field that can't be read comes
+  first, then other faults in the processes and dimensions, then each gap's in turn, and last a
+  dimension that's in no gap.
 - A file with both `clearance` and `gaps`, or neither, is refused for that before anything but bad JSON.
   If it has neither, and has top-level fields that neither kind of file knows, the first is named instead,
   with a hint if it's close to one that's known.

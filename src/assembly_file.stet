@@ -1,5 +1,6 @@
 // Reads an assembly from a file that has `gaps`. README.md describes the format.
 import json { Json }
+import ./bad_entry
 import ./dimension { Dimension }
 import ./lengths { Step }
 import ./stack { Assembly, Clearance, Effect, Effects, Gap, Gaps, Target }
@@ -26,8 +27,7 @@ const top_level_fields = [
 
 // In a file of neither kind, an unknown field may be a misspelled `clearance` or `gaps`.
 fn refuse_unknown_field(bytes: [u8]) {
-  options = json.Options { allow_duplicates: true, keep_deeper_raw: true }
-  document = json.parse_with(bytes, options) catch e { fail InvalidStack { message: "{e}" } }
+  document = bad_entry.parse(bytes) catch e { fail InvalidStack { message: "{e}" } }
   document.deny_unknown_names(top_level_fields) catch e {
     // The error's own text hides the name.
     is_word =
@@ -92,28 +92,11 @@ pub fn read(bytes: [u8]) -> Assembly {
     }
   }
 
-  file = json.decode_strict<AssemblyFile>(bytes) catch e { fail unreadable(bytes, e) }
+  file = json.decode_strict<AssemblyFile>(bytes) catch e {
+    fail stack_file.unreadable(bytes, e, has_gaps: true)
+  }
+
   assembly_of(file)
-}
-
-// The decoder only gives a position, such as gaps[2], so this adds the name that's there.
-fn unreadable(bytes: [u8], error: json.Error) -> InvalidStack {
-  unnamed = InvalidStack { message: "{error}" }
-  (list, some(rest)) = error.path.cut('[') else return unnamed
-  kind = match list {
-    "gaps" => "gap"
-    "dimensions" => "dimension"
-    else => return unnamed
-  }
-
-  document = json.parse(bytes) catch _ { return unnamed }
-  entry = document.at(list).item(rest.cut(']').0.to_int() else return unnamed)
-  name = entry.at("name").as_text() else return unnamed
-  if kind == "dimension" and entry.get("effect") is not none {
-    return invalid(kind, name, "can't have an effect in a file with gaps")
-  }
-
-  invalid(kind, name, "can't be read: {error}")
 }
 
 fn assembly_of(file: AssemblyFile) -> Assembly {

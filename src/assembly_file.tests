@@ -124,6 +124,10 @@ test "a stack's limits apply, and the gap or dimension that breaks one is named"
   expect problem(`"name": "hub"`, `"name": "shaft"`) == `the dimension "shaft" is listed twice`
 }
 
+test "an unknown field that only looks like a position blames no gap" {
+  expect problem(`"gaps"`, `"gaps[1]": 0, "gaps"`).starts_with("line 10: ")
+}
+
 test "a damaged file is read or refused, and never crashes" (position: u16, new_byte: u8?) {
   var bytes = copy sample.bytes
   index = Int(position) % bytes.size

@@ -1,6 +1,7 @@
 // Reads a stack from the JSON file that a planner writes. README.md describes the format.
 import json { Json }
 import unicode
+import ./bad_entry
 import ./dimension {
   Dimension, Offer, Offers, Price, Process, Purchase, Source, has_possible_sigmas,
 }
@@ -129,8 +130,20 @@ pub fn read(bytes: [u8]) -> Stack {
     }
   }
 
-  file = json.decode_strict<StackFile>(bytes) catch e { fail InvalidStack { message: "{e}" } }
+  file = json.decode_strict<StackFile>(bytes) catch e { fail unreadable(bytes, e) }
   stack_of(file)
+}
+
+// The refusal of a file of either kind that the decoder stopped in.
+pub fn unreadable(bytes: [u8], error: json.Error, has_gaps: Bool = false) -> InvalidStack {
+  unnamed = InvalidStack { message: "{error}" }
+  document = bad_entry.parse(bytes) catch _ { return unnamed }
+  entry = bad_entry.find(document, error) else return unnamed
+  if has_gaps and entry.kind == "dimension" and entry.fields.get("effect") is not none {
+    return invalid(entry.kind, entry.name, "can't have an effect in a file with gaps")
+  }
+
+  invalid(entry.kind, entry.name, "can't be read: {error}")
 }
 
 fn stack_of(file: StackFile) -> Stack {

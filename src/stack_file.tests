@@ -67,9 +67,13 @@ test "each dimension needs a way to be made that the shop has" {
 test "names have to be clear" {
   expect problem(`"bearing"`, `"shaft"`) == `the dimension "shaft" is listed twice`
   expect problem(`"name": "grind"`, `"name": "turn"`) == `the process "turn" is listed twice`
-  expect problem(`"grind": 6.5`, `"turn": 6.5`) == `"dimensions[0].costs.*, line 7": appears twice`
-  expect problem("bearing", each(" ", `a\nb`, `a\tb`, `a\rb`, `\u001b[2J`))
-    == `"dimensions[1].name": must be one line of text that isn't blank`
+  expect problem(`"grind": 6.5`, `"turn": 6.5`)
+    == `the dimension "shaft" can't be read: "dimensions[0].costs.*, line 7": appears twice`
+
+  name = each(" ", `a\nb`, `a\tb`, `a\rb`, `\u001b[2J`)
+  expect problem("bearing", name)
+    == "the dimension \"{name}\" can't be read: "
+      + `"dimensions[1].name": must be one line of text that isn't blank`
 }
 
 test "a stray space doesn't make a second process of the same name" {
@@ -109,7 +113,8 @@ test "numbers out of range are refused, and none is rounded" {
   expect problem("0.03", "-0.03") == `"processes[0].sigma": must be 0 to 1000000`
   expect problem("0.03", "0.0300001")
     == `"processes[0].sigma": must have at most 6 digits after the point`
-  expect problem("6.5", "-1") == `"dimensions[0].costs.*, line 7": must be 0 to 1000000000`
+  expect problem("6.5", "-1")
+    == `the dimension "shaft" can't be read: "dimensions[0].costs.*, line 7": must be 0 to 1000000000`
 }
 
 // What's wrong with the sample once its bearing has these figures.
