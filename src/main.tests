@@ -85,6 +85,22 @@ test "a process with a sigma of 0 is refused, even with a tightest or if it's un
   })
 }
 
+test "a sigma that's negative or above 1,000,000 is refused by name, with its own limits"
+    with scenarios {
+  file = each(gearbox, gearbox_gaps)
+  sigma = each("-0.025", "-0.018", "1000000.000001", "-0.0000001", "1e30", "1e400", "-1e400")
+  with_tool(() => {
+    expect run_command("-", input: file.replace("0.025", sigma)) == refusal(
+      "the process \"mill\" can't have a sigma of {sigma}: "
+        + "it must be at least 0.000001 and at most 1000000"
+    )
+    expect run_command("-", input: file.replace("0.018", sigma)) == refusal(
+      "the dimension \"front bearing\" can't have a sigma of {sigma} in a band of 0.12: "
+        + "it must be 0.000001 to 0.06, or may be left out"
+    )
+  })
+}
+
 test "a purchased part's sigma is refused if it's 0, or more than half its band" with scenarios {
   (name, sigma, file) = each(
     ("bearing", "0", pulley.replace("0.02,", "0,")),

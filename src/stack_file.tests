@@ -110,7 +110,8 @@ test "numbers out of range are refused, and none is rounded" {
   expect problem("99.73", each("0.9973", "50", "100"))
     == `"target_yield": must be a percentage above 50 and below 100`
   expect problem("0.5", "0.1") == `"clearance": min must be below max`
-  expect problem("0.03", "-0.03") == `"processes[0].sigma": must be 0 to 1000000`
+  expect problem("0.03", "-0.03")
+    == `the process "turn" can't have a sigma of -0.03: it must be at least 0.000001 and at most 1000000`
   expect problem("0.03", "0.0300001")
     == `"processes[0].sigma": must have at most 6 digits after the point`
   expect problem("6.5", "-1")
