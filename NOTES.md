@@ -58,10 +58,12 @@ For what a report tells me, in a file of either kind, and gap by gap:
   gap's or dimension's name in double quotes, if its `name` is text. If `name` is repeated, the first is
   used. A file that isn't JSON at all gets a line and column instead.
 - A length, including `drawing_step`, may be written in quotes, as in "0.005".
-- An impossible sigma gets one line on standard error, which names its process or dimension in double
-  quotes and says what would be accepted. For a purchased part, that includes leaving the sigma out.
+- An impossible sigma, even one that's negative or above 1,000,000, gets one line on standard error, which
+  names its process or dimension in double quotes and says what would be accepted. For a purchased part,
+  that includes leaving the sigma out.
 - If several sigmas are impossible, the first such process is named, or else the first such dimension.
   That comes before a repeated name or a fault in `costs`, and after a field that can't be read.
+  One with too many digits to read, such as 1e30 or -0.0000001, takes its turn as such a field.
 - In a band of 0.000001, no sigma can be given, since half the band needs seven places. With none, the
   part is taken to have a sigma of 0.000001, which errs toward a lower yield.
 - If dimensions tie for the largest spread, the first one listed is named.

@@ -64,9 +64,9 @@ folder, the program can't start, and exits with 2.
   them. Its `cost` may be left out. So may its `sigma`, which is then a sixth of the band,
   rounded up to six places. That's a guess unless the band is 0, so if the gap's floor meets its target,
   the report says that the target isn't assured until the sigmas marked * are measured.
-- A sigma that can't be true is bad input. A process's must be at least 0.000001, even if it has a
+- A sigma that can't be true is bad input. A process's must be 0.000001 to 1,000,000, even if it has a
   `tightest` or nothing uses it.
-- A part's *band* is its `plus` and `minus` added together. If you give its sigma, that can be at most
+- A part's *band* is its `plus` and `minus` added together. If you give its sigma, that must be from 0 to
   half the band, and can be 0 only if the band is. So a part at ±0, such as a gauge block, has a sigma
   of 0 or none. A part with no sigma is accepted however narrow its band is.
 - Lengths have up to six decimal places and reach 1,000,000. Costs have two and reach 1,000,000,000.

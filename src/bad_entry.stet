@@ -2,7 +2,7 @@
 // gaps[1], which a report calls Gap 2.
 import json
 
-// `kind` is "gap" or "dimension".
+// `kind` is "gap", "dimension" or "process".
 pub data BadEntry { kind: Str, name: Str, fields: json.Node }
 
 // Unlike the decoder, this accepts a repeated field, since that may be the fault.
@@ -17,6 +17,7 @@ pub fn find(document: json.Doc, error: json.Error) -> BadEntry? {
   kind: Str = match list {
     "gaps" => "gap"
     "dimensions" => "dimension"
+    "processes" => "process"
     else => return none
   }
 
@@ -25,7 +26,7 @@ pub fn find(document: json.Doc, error: json.Error) -> BadEntry? {
 }
 
 // Of a field that's repeated, the decoder reads the first, where `Node.at` would give the last.
-fn first_field(object: json.Node, name: Str) -> json.Node? {
+pub fn first_field(object: json.Node, name: Str) -> json.Node? {
   for field in try object.as_object() {
     if field.name == name { return field.value }
   }

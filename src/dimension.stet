@@ -12,7 +12,7 @@ pub data Offer { process: Process, cost: Price }
 pub type Offers = List<Offer> where it.size > 0
 
 // A part as its supplier sells it. With no `sigma`, the tolerance is taken to span six of them.
-pub data Purchase { plus: Extent, minus: Extent, sigma: Extent? = none, cost: Price = 0 }
+pub data Purchase { plus: Extent, minus: Extent, sigma: Length? = none, cost: Price = 0 }
 
 pub fn Purchase.band(self) -> Length { Length(@plus) + @minus }
 
@@ -86,7 +86,7 @@ pub spec fn has_possible_sigmas(source: Source) -> Bool {
     :made(offers) => every offer in offers { offer.process.sigma > 0 }
     :purchased(part) => if part.sigma is some(sigma) {
       band = part.plus.units + part.minus.units
-      2 * sigma.units <= band and (sigma > 0 or band == 0)
+      0 <= 2 * sigma.units <= band and (sigma > 0 or band == 0)
     }
   }
 }
@@ -167,6 +167,7 @@ fn Offer.callout(self) -> Callout {
 }
 
 fn Purchase.callout(self) -> Callout {
+  proved require has_possible_sigmas(:purchased(self))
   claim is_unaltered(self, result)
 
   sigma = @sigma else Length.units((@plus.units + @minus.units).ceil_div(6))

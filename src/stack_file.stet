@@ -1,7 +1,7 @@
 // Reads a stack from the JSON file that a planner writes. README.md describes the format.
 import json { Json }
 import unicode
-import ./bad_entry
+import ./bad_entry { BadEntry, first_field }
 import ./dimension {
   Dimension, Offer, Offers, Price, Process, Purchase, Source, has_possible_sigmas,
 }
@@ -37,7 +37,9 @@ data StackFile is Json {
   dimensions: List<StackEntry>,
 }
 
-pub data ProcessEntry { name: Name, sigma: Extent, tightest: Extent = 0 }
+// Any length is read as a sigma, here and in a Purchase, so that a refusal can give its true
+// limits.
+pub data ProcessEntry { name: Name, sigma: Length, tightest: Extent = 0 }
 
 pub data DimensionEntry {
   name: Name,
@@ -139,11 +141,43 @@ pub fn unreadable(bytes: [u8], error: json.Error, has_gaps: Bool = false) -> Inv
   unnamed = InvalidStack { message: "{error}" }
   document = bad_entry.parse(bytes) catch _ { return unnamed }
   entry = bad_entry.find(document, error) else return unnamed
+  if overlong_sigma(entry, error) is some(refusal) { return refusal }
+  if entry.kind == "process" { return unnamed }
   if has_gaps and entry.kind == "dimension" and entry.fields.get("effect") is not none {
     return invalid(entry.kind, entry.name, "can't have an effect in a file with gaps")
   }
 
   invalid(entry.kind, entry.name, "can't be read: {error}")
+}
+
+// A sigma such as 1e30 has too many digits to reach `check_sigmas`, but is refused in the same
+// words.
+fn overlong_sigma(entry: BadEntry, error: json.Error) -> InvalidStack? {
+  (_, field) = error.logged_path().cut('.')
+  if entry.kind == "process" and field == "sigma" {
+    return bad_process_sigma(entry.name, try sigma_out_of_range(entry.fields))
+  }
+
+  if field != "purchased.sigma" { return none }
+
+  part = try first_field(entry.fields, "purchased")
+  plus = (try first_field(part, "plus")).decode<Extent>() catch _ { return none }
+  minus = (try first_field(part, "minus")).decode<Extent>() catch _ { return none }
+  bad_part_sigma(entry.name, try sigma_out_of_range(part), Purchase { plus, minus })
+}
+
+// The object's sigma as it's written, if that's a number below 0 or above 1,000,000.
+fn sigma_out_of_range(object: json.Node) -> Text? {
+  written = match (try first_field(object, "sigma")).value() {
+    :number(digits) | :text(digits) => digits
+    else => return none
+  }
+
+  sigma = written.parse_float() catch e {
+    return if e is :too_large { written } else { none }
+  }
+
+  if sigma < 0.0 or sigma > 1e6 { written } else { none }
 }
 
 fn stack_of(file: StackFile) -> Stack {
@@ -167,21 +201,17 @@ pub fn dimensions_of(processes: [ProcessEntry], entries: [DimensionEntry]) -> Di
 
 fn check_sigmas(processes: [ProcessEntry], dimensions: [DimensionEntry]) {
   claim succeeds
-    == ((every entry in processes { entry.sigma > 0 }) and are_parts_possible(dimensions))
+    == ((every entry in processes { 0 < entry.sigma <= 1_000_000 })
+      and are_parts_possible(dimensions))
 
   for entry in processes {
-    if entry.sigma == 0 {
-      fail invalid("process", entry.name, "can't have a sigma of 0: it must be at least 0.000001")
-    }
+    if not (0 < entry.sigma <= 1_000_000) { fail bad_process_sigma(entry.name, short(entry.sigma)) }
   }
 
   for entry in dimensions {
     if entry.purchased is some(part) and part.sigma is some(sigma) {
       (least, most) = part.sigma_limits()
-      if not (least <= sigma <= most) {
-        problem = "can't have a sigma of {short(sigma)} in a band of {short(part.band())}"
-        fail invalid("dimension", entry.name, "{problem}: {sigma_advice(least, most)}")
-      }
+      if not (least <= sigma <= most) { fail bad_part_sigma(entry.name, short(sigma), part) }
     }
   }
 }
@@ -192,6 +222,17 @@ spec fn are_parts_possible(entries: [DimensionEntry]) -> Bool {
   }
 }
 
+fn bad_process_sigma(name: Str, sigma: Str) -> InvalidStack {
+  most = if sigma == "0" { "" } else { " and at most 1000000" }
+  invalid("process", name, "can't have a sigma of {sigma}: it must be at least 0.000001{most}")
+}
+
+fn bad_part_sigma(name: Str, sigma: Str, part: Purchase) -> InvalidStack {
+  (least, most) = part.sigma_limits()
+  problem = "can't have a sigma of {sigma} in a band of {short(part.band())}"
+  invalid("dimension", name, "{problem}: {sigma_advice(least, most)}")
+}
+
 fn sigma_advice(least: Length, most: Length) -> Text {
   if least > most { return "no sigma of six places fits, but it may be left out" }
   if least == most { return "it must be {short(least)}, or may be left out" }
@@ -199,6 +240,7 @@ fn sigma_advice(least: Length, most: Length) -> Text {
 }
 
 fn read_processes(entries: [ProcessEntry]) -> Shop {
+  proved require every entry in entries { 0 < entry.sigma <= 1_000_000 }
   claim if succeeds { is_shop_of(result, entries) }
 
   var names = Set<Text>(), shop = Map<Text, Process>()

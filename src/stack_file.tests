@@ -119,7 +119,7 @@ test "numbers out of range are refused, and none is rounded" {
 }
 
 // What's wrong with the sample once its bearing has these figures.
-fn problem_with_bearing(plus: Extent, minus: Extent, sigma: Extent?) -> Text {
+fn problem_with_bearing(plus: Extent, minus: Extent, sigma: Length?) -> Text {
   given = if sigma is some(number) { `, "sigma": ` + number.text() } else { "" }
   problem(`"plus": 0, "minus": 0.12`, "\"plus\": {plus}, \"minus\": {minus}{given}")
 }
@@ -133,6 +133,7 @@ test "a part's band is both sides of its tolerance, and half of it isn't rounded
 
 test "a part at ±0 has a sigma of 0 or none" {
   expect problem_with_bearing(0, 0, each(0, none)) == "nothing"
+  expect problem_with_bearing(0, 0, -0.000001).ends_with("it must be 0, or may be left out")
   expect problem_with_bearing(0, 0, 0.000001)
     == `the dimension "bearing" can't have a sigma of 0.000001 in a band of 0: it must be 0, or may be left out`
 }
@@ -141,6 +142,11 @@ test "a band that's too narrow for any sigma is accepted without one" {
   expect problem_with_bearing(0.000001, 0, none) == "nothing"
   expect problem_with_bearing(0.000001, 0, each(0, 0.000001))
     .ends_with("in a band of 0.000001: no sigma of six places fits, but it may be left out")
+}
+
+test "a part's limits aren't guessed if neither its sigma nor its band can be read" {
+  expect problem(`"plus": 0`, `"sigma": 1e30, "plus": -1`)
+    == `the dimension "bearing" can't be read: "dimensions[1].purchased.sigma": is out of range`
 }
 
 test "a process is named before a dimension, wherever it is in the file" {
