@@ -131,6 +131,12 @@ fn shortfall(assembly: Assembly, gap: Gap, plan: Plan, own: GapOutcome) -> Text 
     result.contains("Most responsible for the spread: {assembly.dimensions[culprit].name},")
   }
 
+  claim if own.standing is not :met
+      and own.variance > 0
+      and gap.margins(assembly.dimensions).nearest() <= 0 {
+    result.contains("of the variance.\nCheck the nominal sizes")
+  }
+
   (headline, culprit) = match own.standing {
     :met => return ""
     :out_of_reach(at) => ("THIS GAP'S TARGET IS OUT OF REACH.", at)

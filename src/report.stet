@@ -57,6 +57,12 @@ fn verdict(stack: Stack, outcome: Outcome) -> Text {
     result.contains("Most responsible for the spread: {stack.dimensions[culprit].name},")
   }
 
+  claim if outcome.verdict is :out_of_reach(_) | :too_close_to_call(_)
+      and outcome.plan.variance > 0
+      and stack.margins().nearest() <= 0 {
+    result.contains("of the variance.\nCheck the nominal sizes")
+  }
+
   // A table that misses the target is never left to pass for a plan.
   claim if outcome.verdict is :out_of_reach(_) | :too_close_to_call(_) {
     result.ends_with("It isn't a plan to work to.")

@@ -37,8 +37,7 @@ data StackFile is Json {
   dimensions: List<StackEntry>,
 }
 
-// Any length is read as a sigma, here and in a Purchase, so that a refusal can give its true
-// limits.
+// Any length is read as a sigma, as in a Purchase, so that a refusal can give its true limits.
 pub data ProcessEntry { name: Name, sigma: Length, tightest: Extent = 0 }
 
 pub data DimensionEntry {
@@ -150,8 +149,7 @@ pub fn unreadable(bytes: [u8], error: json.Error, has_gaps: Bool = false) -> Inv
   invalid(entry.kind, entry.name, "can't be read: {error}")
 }
 
-// A sigma such as 1e30 has too many digits to reach `check_sigmas`, but is refused in the same
-// words.
+// A sigma such as 1e30 has too many digits to reach `check_sigmas`, but gets the same refusal.
 fn overlong_sigma(entry: BadEntry, error: json.Error) -> InvalidStack? {
   (_, field) = error.logged_path().cut('.')
   if entry.kind == "process" and field == "sigma" {
