@@ -145,7 +145,7 @@ The report then says that a cheaper plan may exist.
 
 The time grows about as the square of the number of dimensions. With five processes for each, 500
 dimensions have taken 1.5 to 2.5 seconds, 2,000 have taken 22 to 31, and 3,500 have taken 78 to 91.
-Expect a plan that's proved cheapest for 500, and an unproved one for 2,000 or more.
+For 500, whether the plan is proved cheapest depends on the prices. Expect an unproved one for 2,000 or more.
 
 Floats can't always settle a yield that's within a billionth of a percentage point of the target. If
 they leave a cheaper plan in doubt, the report says so, and calls no plan cheapest. If they leave the
@@ -187,6 +187,12 @@ have taken 42.
   both yields are the plan's.
 - The points that depend on a bell curve are the one yield less the other, and there's a warning
   whenever only the bell curve meets the target. A table that misses it is said not to be a plan.
+- The target is said to be met without a bell curve just when the floor meets it and no sigma is a guess.
+  If the floor meets it on a guess, the report asks for the sigmas to be measured.
+- Every plan, and nothing else, has a second yield, from the tolerances that are shown. The report warns
+  with that figure just when it's below the target.
+- If there's no plan, some part varies and the average gap isn't inside the clearance, the line after the
+  largest spread says to check the nominal sizes.
 - That report is all that goes to standard output. Once it's written, the exit code is 1 if the target
   is out of reach or too close to call, and otherwise 0.
 
@@ -200,6 +206,8 @@ have taken 42.
 - A gap is called out of reach only if no choice of processes meets its target. Its section then says
   so, and so does the verdict, which says it at no other time.
 - If any part in such a gap varies, its section names the one that varies most, with each at its best.
+- What's proved above of guessed sigmas, the second yield and checking the nominal sizes holds gap by gap,
+  each from its own dimensions.
 - The yields for all gaps at once follow the rule above, and the bell curve's isn't below the floor. In
   any batch where each gap's own yield holds, at least that share fits in every gap, however the
   misfits overlap.
@@ -208,7 +216,8 @@ have taken 42.
   yields. What's proved above of standard output and the exit code holds.
 
 It's also proved that the check of a file's sigmas refuses it just when one of them, used or not, is
-outside those limits. What the refusal says, and which sigma it names, are only tested.
+outside those limits. What the refusal says, and which sigma it names, are only tested. So is the
+refusal of one with too many digits to reach that check, such as 1e30.
 
 **Where those proofs stop:**
 - Both yields come from the sigmas. Parts that vary more than that can fit less often than even the
@@ -226,9 +235,9 @@ outside those limits. What the refusal says, and which sigma it names, are only 
   search finishes within its limit.
 
 **Checked on every run,** with no report if the check fails:
-- Each yield from Python, including those that set the budget, is a probability and isn't below its
-  floor. It also matches the planner's own formula to its last printed place, so it's neither too high
-  nor too low.
+- Each yield from Python, including the second yield and those that set the budget, is a probability and
+  isn't below its floor. It also matches the planner's own formula to its last printed place, so it's
+  neither too high nor too low.
 - The search for the budget starts between a variance that meets the target and one that misses it.
 - A plan that you're given meets the target, by its printed yield on a bell curve. A table that's
   called out of reach or too close to call misses it.
@@ -244,8 +253,9 @@ at the top of each gap's section, its table of effects, and the list of dimensio
 
 Small stacks are compared with trying every combination: 1,500 inside the program, and 400 through its
 printed reports. Those include purchased parts with no sigma, no cost or a zero side, gauge blocks, gaps
-that average on a limit, and searches that stop at `--proof-limit`. Another 300 stacks have sigmas on
-each side of their limits, to check the refusals.
+that average on a limit, and searches that stop at `--proof-limit`. Another 500 stacks have sigmas on
+each side of their limits, to check the refusals. Each field of each gap and dimension in the gearbox
+samples is spoiled in three ways, to check the name in its refusal.
 The verdicts on 60 stacks that only just meet or miss their target are checked by 70-digit arithmetic.
 
 Small assemblies with gaps are compared with trying every combination too: 1,000 in the search itself,
@@ -253,4 +263,5 @@ and 400 through printed reports. Another 45, of 16 dimensions in 5 gaps, have to
 
 The proofs hold with any step, but it's only tested that a file gets the same processes, costs, yields,
 verdict and exit code with a step as without. Each of the 800 files above whose printed reports are
-compared with every combination is run again with a step, and only its machined tolerances may differ.
+compared with every combination is run again with a step, and only its machined tolerances and the
+warnings about them may differ. In both runs, those warnings are checked against the printed table.
