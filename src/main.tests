@@ -398,3 +398,48 @@ test "a Python that crashes exits with 3, and prints no plan"
       == CommandResult { exit_code: 3, stderr: "tolplan: Python didn't answer\n" }
   })
 }
+
+test "with no exhaustive search, the plan is the one after swaps, and isn't called cheapest"
+    with scenarios {
+  (command, name, expected) = each(
+    ("-", "pump", "pump"),
+    ("--proof-limit 0 -", "pump", "pump_unproved"),
+    ("--proof-limit 0 -", "hinge", "hinge_unproved"),
+  )
+  with_tool(() => {
+    expect run_command(command, input: golden_text("{name}.json"))
+      == CommandResult { exit_code: 0, stdout: golden_text("{expected}.txt") }
+  })
+}
+
+test "of two dimensions that vary most, the first is blamed" with scenarios {
+  with_tool(() => {
+    expect run_command("-", input: golden_text("clevis.json"))
+      == CommandResult { exit_code: 1, stdout: golden_text("clevis.txt") }
+  })
+}
+
+test "a target or a cheaper plan that's too close to call gets its exact report" with scenarios {
+  (name, exit_code) = each(("span", u8(1)), ("span_gaps", u8(0)))
+  with_tool(() => {
+    expect run_command("-", input: golden_text("{name}.json"))
+      == CommandResult { exit_code, stdout: golden_text("{name}.txt") }
+  })
+}
+
+test "a part's sigma of 1e30 is refused with the limits of its own band" with scenarios {
+  file = golden_text("hinge.json").replace(`0.01, "cost"`, `1e30, "cost"`)
+  with_tool(() => {
+    expect run_command("-", input: file) == refusal(
+      `the dimension "pin" can't have a sigma of 1e30 in a band of 0.1: `
+        + "it must be 0.000001 to 0.05, or may be left out"
+    )
+  })
+}
+
+test "a name that differs only by a space at its end is refused as a repeat" with scenarios {
+  file = golden_text("clevis.json").replace("right cheek", "left cheek ")
+  with_tool(() => {
+    expect run_command("-", input: file) == refusal(`the dimension "left cheek " is listed twice`)
+  })
+}
