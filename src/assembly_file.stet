@@ -3,18 +3,20 @@ import json { Json }
 import ./bad_entry
 import ./dimension { Dimension }
 import ./lengths { Step }
+import ./names { Name, as_seen }
+import ./refusal { InvalidFile, invalid }
 import ./stack { Assembly, Clearance, Effect, Effects, Gap, Gaps, Target }
-import ./stack_file { DimensionEntry, InvalidStack, Name, ProcessEntry, are_listed, invalid }
+import ./stack_file { DimensionEntry, ProcessEntry, are_listed }
 
 // The two fields that say which kind of file this is.
 data Outline is Json { clearance: json.RawJson?, gaps: json.RawJson? }
 
 // Whether the file is for this module to read, and not for stack_file.
 pub fn has_gaps(bytes: [u8]) -> Bool {
-  outline = json.decode<Outline>(bytes) catch e { fail InvalidStack { message: "{e}" } }
+  outline = json.decode<Outline>(bytes) catch e { fail InvalidFile { message: "{e}" } }
   if outline.clearance is none and outline.gaps is none { refuse_unknown_field(bytes) }
   if (outline.clearance is none) == (outline.gaps is none) {
-    fail InvalidStack { message: `the file needs "clearance" or "gaps", but not both` }
+    fail InvalidFile { message: `the file needs "clearance" or "gaps", but not both` }
   }
 
   outline.gaps is not none
@@ -27,13 +29,13 @@ const top_level_fields = [
 
 // In a file of neither kind, an unknown field may be a misspelled `clearance` or `gaps`.
 fn refuse_unknown_field(bytes: [u8]) {
-  document = bad_entry.parse(bytes) catch e { fail InvalidStack { message: "{e}" } }
+  document = bad_entry.parse(bytes) catch e { fail InvalidFile { message: "{e}" } }
   document.deny_unknown_names(top_level_fields) catch e {
     // The error's own text hides the name.
     is_word =
       not e.path.is_empty() and e.path.bytes.all(c => c.is_letter() or c.is_digit() or c == '_')
     name = if is_word { e.path } else { json.quote(e.path) }
-    fail InvalidStack { message: "{name} {e.reason}" }
+    fail InvalidFile { message: "{name} {e.reason}" }
   }
 }
 
@@ -105,17 +107,15 @@ fn assembly_of(file: AssemblyFile) -> Assembly {
   dimensions = stack_file.dimensions_of(file.processes, file.dimensions)
   var names = Set<Text>(), listed = List<Gap>()
   for entry in file.gaps {
-    if not names.add(stack_file.as_seen(entry.name)) {
-      fail invalid("gap", entry.name, "is listed twice")
-    }
+    if not names.add(as_seen(entry.name)) { fail invalid(:gap, entry.name, "is listed twice") }
 
     listed.push(read_gap(entry, dimensions, file.target_yield))
   }
 
-  gaps = Gaps.of(listed) else fail InvalidStack { message: "the list of gaps is empty" }
+  gaps = Gaps.of(listed) else fail InvalidFile { message: "the list of gaps is empty" }
   for at, dimension in dimensions {
     if not gaps.any(gap => gap.effects.has(at)) {
-      fail invalid("dimension", dimension.name, "is in no gap")
+      fail invalid(:dimension, dimension.name, "is in no gap")
     }
   }
 
@@ -126,9 +126,9 @@ fn read_gap(entry: GapEntry, dimensions: [Dimension], fallback: Target?) -> Gap 
   claim if succeeds { entry.describes(result, dimensions, fallback) }
 
   target = (entry.target_yield else fallback)
-    else fail invalid("gap", entry.name, "has no target_yield, and neither has the file")
+    else fail invalid(:gap, entry.name, "has no target_yield, and neither has the file")
   effects = read_effects(entry, dimensions)
-  if effects.is_empty() { fail invalid("gap", entry.name, "has no dimensions") }
+  if effects.is_empty() { fail invalid(:gap, entry.name, "has no dimensions") }
 
   Gap { name: entry.name, clearance: entry.clearance, target, effects }
 }
@@ -148,11 +148,11 @@ fn read_effects(entry: GapEntry, dimensions: [Dimension]) -> Effects {
     invariant every known, _ in sides { listed[..i].has(known) }
 
     if not dimensions.any(dimension => dimension.name == name) {
-      fail invalid("gap", entry.name, "names the unknown dimension {json.quote(name)}")
+      fail invalid(:gap, entry.name, "names the unknown dimension {json.quote(name)}")
     }
 
     if sides.has(name) {
-      fail invalid("gap", entry.name, "names the dimension {json.quote(name)} twice")
+      fail invalid(:gap, entry.name, "names the dimension {json.quote(name)} twice")
     }
 
     sides[name] = if i < entry.opens.size { :opens } else { :closes }

@@ -41,7 +41,7 @@ test "a file has a clearance or gaps, and not both" {
       `{"gaps": null, "clearance": {}}`,
       `{"gaps": [], "clearance": null}`,
     )
-  ) fails InvalidStack { message: `the file needs "clearance" or "gaps", but not both` }
+  ) fails InvalidFile { message: `the file needs "clearance" or "gaps", but not both` }
 }
 
 test "in a file with neither, the first unknown field is named, whatever else is wrong" {
@@ -68,7 +68,7 @@ test "a gap with no target takes the file's, which is otherwise optional" {
   expect read(sample).gaps[0].target == 99.73 and read(sample).gaps[1].target == 90
 
   untargeted = sample.replace(`"target_yield": 99.73,`, "")
-  expect read(untargeted) fails InvalidStack {
+  expect read(untargeted) fails InvalidFile {
     message: `the gap "end play" has no target_yield, and neither has the file`,
   }
 

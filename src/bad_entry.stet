@@ -1,9 +1,9 @@
 // Finds the entry of a file that the decoder stopped in. Its error only gives a position, such as
 // gaps[1], which a report calls Gap 2.
 import json
+import ./refusal { EntryKind }
 
-// `kind` is "gap", "dimension" or "process".
-pub data BadEntry { kind: Str, name: Str, fields: json.Node }
+pub data BadEntry { kind: EntryKind, name: Str, fields: json.Node }
 
 // Unlike the decoder, this accepts a repeated field, since that may be the fault.
 pub fn parse(bytes: [u8]) -> json.Doc {
@@ -14,10 +14,10 @@ pub fn parse(bytes: [u8]) -> json.Doc {
 pub fn find(document: json.Doc, error: json.Error) -> BadEntry? {
   // The logged path leaves out an unknown field, which could itself be called gaps[1].
   (list, some(rest)) = error.logged_path().cut('[') else return none
-  kind: Str = match list {
-    "gaps" => "gap"
-    "dimensions" => "dimension"
-    "processes" => "process"
+  kind: EntryKind = match list {
+    "gaps" => :gap
+    "dimensions" => :dimension
+    "processes" => :process
     else => return none
   }
 

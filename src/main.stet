@@ -9,8 +9,9 @@ import ./assembly_file
 import ./joint_planner
 import ./joint_report
 import ./planner
+import ./refusal { InvalidFile }
 import ./report
-import ./stack_file { InvalidStack }
+import ./stack_file
 import ./yields { YieldError }
 
 // Finds an inexpensive set of tolerances that lets an assembly fit.
@@ -85,7 +86,7 @@ fn main() -> u8 {
 
   (text, has_plan) = answer(bytes, options.proof_limit) catch e {
     return match e {
-      InvalidStack(problem) => complain(bad_input, problem.message)
+      InvalidFile(problem) => complain(bad_input, problem.message)
       YieldError(problem) => complain(no_report, "{problem.message}")
     }
   }

@@ -1,31 +1,13 @@
 // Reads a stack from the JSON file that a planner writes. README.md describes the format.
 import json { Json }
-import unicode
 import ./bad_entry { BadEntry, first_field }
 import ./dimension {
   Dimension, Offer, Offers, Price, Process, Purchase, Source, has_possible_sigmas,
 }
 import ./lengths { Extent, Length, Step, short }
+import ./names { Name, as_seen }
+import ./refusal { InvalidFile, invalid }
 import ./stack { Clearance, Dimensions, Effect, Effects, Gap, Stack, Target }
-
-// Names go into the report as they are, so none may break a line or steer the terminal.
-pub type Name = Text where is_name(it), "must be one line of text that isn't blank"
-
-fn is_name(text: Str) -> Bool {
-  not text.is_blank() and not text.chars.any(c => c is '\n' | '\t' or c.is_unsafe_to_print())
-}
-
-// A name as a reader of the report sees it. Unlike `unicode.name_key`, this keeps D and d apart.
-pub fn as_seen(name: Str) -> Text {
-  var seen = ""
-  for c in name.chars {
-    if not unicode.is_default_ignorable(c) {
-      seen.push_char(if c.is_space() { ' ' } else { c })
-    }
-  }
-
-  unicode.nfc(seen.trim())
-}
 
 data StackFile is Json {
   name: Name,
@@ -62,8 +44,6 @@ fn StackEntry.dimension(self) -> DimensionEntry {
 
   DimensionEntry { name: @name, nominal: @nominal, costs: @costs, purchased: @purchased }
 }
-
-pub data InvalidStack { message: Text }
 
 type Shop = Map<Text, Process>
 
@@ -136,13 +116,13 @@ pub fn read(bytes: [u8]) -> Stack {
 }
 
 // The refusal of a file of either kind that the decoder stopped in.
-pub fn unreadable(bytes: [u8], error: json.Error, has_gaps: Bool = false) -> InvalidStack {
-  unnamed = InvalidStack { message: "{error}" }
+pub fn unreadable(bytes: [u8], error: json.Error, has_gaps: Bool = false) -> InvalidFile {
+  unnamed = InvalidFile { message: "{error}" }
   document = bad_entry.parse(bytes) catch _ { return unnamed }
   entry = bad_entry.find(document, error) else return unnamed
   if overlong_sigma(entry, error) is some(refusal) { return refusal }
-  if entry.kind == "process" { return unnamed }
-  if has_gaps and entry.kind == "dimension" and entry.fields.get("effect") is not none {
+  if entry.kind is :process { return unnamed }
+  if has_gaps and entry.kind is :dimension and entry.fields.get("effect") is not none {
     return invalid(entry.kind, entry.name, "can't have an effect in a file with gaps")
   }
 
@@ -150,9 +130,9 @@ pub fn unreadable(bytes: [u8], error: json.Error, has_gaps: Bool = false) -> Inv
 }
 
 // A sigma such as 1e30 has too many digits to reach `check_sigmas`, but gets the same refusal.
-fn overlong_sigma(entry: BadEntry, error: json.Error) -> InvalidStack? {
+fn overlong_sigma(entry: BadEntry, error: json.Error) -> InvalidFile? {
   (_, field) = error.logged_path().cut('.')
-  if entry.kind == "process" and field == "sigma" {
+  if entry.kind is :process and field == "sigma" {
     return bad_process_sigma(entry.name, try sigma_out_of_range(entry.fields))
   }
 
@@ -194,7 +174,7 @@ pub fn dimensions_of(processes: [ProcessEntry], entries: [DimensionEntry]) -> Di
 
   check_sigmas(processes, entries)
   Dimensions.of(read_dimensions(entries, read_processes(processes)))
-    else fail InvalidStack { message: "the stack has no dimensions" }
+    else fail InvalidFile { message: "the stack has no dimensions" }
 }
 
 fn check_sigmas(processes: [ProcessEntry], dimensions: [DimensionEntry]) {
@@ -220,15 +200,15 @@ spec fn are_parts_possible(entries: [DimensionEntry]) -> Bool {
   }
 }
 
-fn bad_process_sigma(name: Str, sigma: Str) -> InvalidStack {
+fn bad_process_sigma(name: Str, sigma: Str) -> InvalidFile {
   most = if sigma == "0" { "" } else { " and at most 1000000" }
-  invalid("process", name, "can't have a sigma of {sigma}: it must be at least 0.000001{most}")
+  invalid(:process, name, "can't have a sigma of {sigma}: it must be at least 0.000001{most}")
 }
 
-fn bad_part_sigma(name: Str, sigma: Str, part: Purchase) -> InvalidStack {
+fn bad_part_sigma(name: Str, sigma: Str, part: Purchase) -> InvalidFile {
   (least, most) = part.sigma_limits()
   problem = "can't have a sigma of {sigma} in a band of {short(part.band())}"
-  invalid("dimension", name, "{problem}: {sigma_advice(least, most)}")
+  invalid(:dimension, name, "{problem}: {sigma_advice(least, most)}")
 }
 
 fn sigma_advice(least: Length, most: Length) -> Text {
@@ -243,7 +223,7 @@ fn read_processes(entries: [ProcessEntry]) -> Shop {
 
   var names = Set<Text>(), shop = Map<Text, Process>()
   for entry in entries {
-    if not names.add(as_seen(entry.name)) { fail invalid("process", entry.name, "is listed twice") }
+    if not names.add(as_seen(entry.name)) { fail invalid(:process, entry.name, "is listed twice") }
     shop[entry.name] = Process { name: entry.name, sigma: entry.sigma, tightest: entry.tightest }
   }
 
@@ -257,7 +237,7 @@ fn read_dimensions(entries: [DimensionEntry], shop: Shop) -> List<Dimension> {
   var names = Set<Text>(), dimensions = List<Dimension>()
   for entry in entries {
     if not names.add(as_seen(entry.name)) {
-      fail invalid("dimension", entry.name, "is listed twice")
+      fail invalid(:dimension, entry.name, "is listed twice")
     }
 
     dimensions.push(Dimension(entry.name, entry.nominal, read_source(entry, shop)))
@@ -272,7 +252,7 @@ fn read_source(entry: DimensionEntry, shop: Shop) -> Source {
   match (entry.costs, entry.purchased) {
     (some(costs), none) => :made(read_offers(entry.name, costs, shop))
     (none, some(part)) => :purchased(part)
-    else => fail invalid("dimension", entry.name, `needs "costs" or "purchased", but not both`)
+    else => fail invalid(:dimension, entry.name, `needs "costs" or "purchased", but not both`)
   }
 }
 
@@ -282,13 +262,9 @@ fn read_offers(name: Str, costs: Map<Text, Price>, shop: Shop) -> Offers {
   var offers = List<Offer>()
   for process_name, cost in costs {
     process = shop.get(process_name)
-      else fail invalid("dimension", name, "uses the unknown process {json.quote(process_name)}")
+      else fail invalid(:dimension, name, "uses the unknown process {json.quote(process_name)}")
     offers.push(Offer { process, cost })
   }
 
-  Offers.of(offers) else fail invalid("dimension", name, "has no process to make it")
-}
-
-pub fn invalid(kind: Str, name: Str, problem: Str) -> InvalidStack {
-  InvalidStack { message: "the {kind} {json.quote(name)} {problem}" }
+  Offers.of(offers) else fail invalid(:dimension, name, "has no process to make it")
 }

@@ -151,14 +151,14 @@ test "a part's limits aren't guessed if neither its sigma nor its band can be re
 
 test "a process is named before a dimension, wherever it is in the file" {
   file = `{"name": "x", "clearance": {"min": 0, "max": 1}, "target_yield": 90, "dimensions": [{"name": "pin", "nominal": 1, "effect": "opens", "purchased": {"plus": 0, "minus": 0, "sigma": 1}}], "processes": [{"name": "turn", "sigma": 0}, {"name": "bore", "sigma": 0}]}`
-  expect read(file) fails InvalidStack {
+  expect read(file) fails InvalidFile {
     message: `the process "turn" can't have a sigma of 0: it must be at least 0.000001`,
   }
 }
 
 test "an empty stack is refused" {
   empty = `{"name": "x", "clearance": {"min": 0, "max": 1}, "target_yield": 90, "dimensions": []}`
-  expect read(empty) fails InvalidStack { message: "the stack has no dimensions" }
+  expect read(empty) fails InvalidFile { message: "the stack has no dimensions" }
 }
 
 test "a damaged file is read or refused, and never crashes" (position: u16, new_byte: u8?) {
