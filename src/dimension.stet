@@ -16,12 +16,6 @@ pub data Purchase { plus: Extent, minus: Extent, sigma: Length? = none, cost: Pr
 
 pub fn Purchase.band(self) -> Length { Length(@plus) + @minus }
 
-// The least and the most that the part's sigma can be. In a band of 0.000001, the least is above
-// the most, since no possible sigma can be written in six places.
-pub fn Purchase.sigma_limits(self) -> (Length, Length) {
-  (min(@band(), 0.000001), Length.units(@band().units / 2))
-}
-
 pub type Source = made(Offers) | purchased(Purchase)
 
 // What a plan says about one dimension. A purchased part has no process.

@@ -4,9 +4,10 @@ import ./bad_entry { BadEntry, first_field }
 import ./dimension {
   Dimension, Offer, Offers, Price, Process, Purchase, Source, has_possible_sigmas,
 }
-import ./lengths { Extent, Length, Step, short }
+import ./lengths { Extent, Length, Step }
 import ./names { Name, as_seen }
 import ./refusal { InvalidFile, invalid }
+import ./sigmas { Sigma }
 import ./stack { Clearance, Dimensions, Effect, Effects, Gap, Stack, Target }
 
 data StackFile is Json {
@@ -120,7 +121,7 @@ pub fn unreadable(bytes: [u8], error: json.Error, has_gaps: Bool = false) -> Inv
   unnamed = InvalidFile { message: "{error}" }
   document = bad_entry.parse(bytes) catch _ { return unnamed }
   entry = bad_entry.find(document, error) else return unnamed
-  if overlong_sigma(entry, error) is some(refusal) { return refusal }
+  if sigma_objection(entry, error) is some(refusal) { return refusal }
   if entry.kind is :process { return unnamed }
   if has_gaps and entry.kind is :dimension and entry.fields.get("effect") is not none {
     return invalid(entry.kind, entry.name, "can't have an effect in a file with gaps")
@@ -129,11 +130,11 @@ pub fn unreadable(bytes: [u8], error: json.Error, has_gaps: Bool = false) -> Inv
   invalid(entry.kind, entry.name, "can't be read: {error}")
 }
 
-// A sigma such as 1e30 has too many digits to reach `check_sigmas`, but gets the same refusal.
-fn overlong_sigma(entry: BadEntry, error: json.Error) -> InvalidFile? {
+// The refusal of the sigma that the decoder stopped at, if that's what it did and it's impossible.
+fn sigma_objection(entry: BadEntry, error: json.Error) -> InvalidFile? {
   (_, field) = error.logged_path().cut('.')
   if entry.kind is :process and field == "sigma" {
-    return bad_process_sigma(entry.name, try sigma_out_of_range(entry.fields))
+    return sigmas.objection(entry.name, :process, try written_sigma(entry.fields))
   }
 
   if field != "purchased.sigma" { return none }
@@ -141,21 +142,14 @@ fn overlong_sigma(entry: BadEntry, error: json.Error) -> InvalidFile? {
   part = try first_field(entry.fields, "purchased")
   plus = (try first_field(part, "plus")).decode<Extent>() catch _ { return none }
   minus = (try first_field(part, "minus")).decode<Extent>() catch _ { return none }
-  bad_part_sigma(entry.name, try sigma_out_of_range(part), Purchase { plus, minus })
+  sigmas.objection(entry.name, :part(Purchase { plus, minus }), try written_sigma(part))
 }
 
-// The object's sigma as it's written, if that's a number below 0 or above 1,000,000.
-fn sigma_out_of_range(object: json.Node) -> Text? {
-  written = match (try first_field(object, "sigma")).value() {
-    :number(digits) | :text(digits) => digits
-    else => return none
+fn written_sigma(object: json.Node) -> Sigma? {
+  match (try first_field(object, "sigma")).value() {
+    :number(digits) | :text(digits) => :written(digits)
+    else => none
   }
-
-  sigma = written.parse_float() catch e {
-    return if e is :too_large { written } else { none }
-  }
-
-  if sigma < 0.0 or sigma > 1e6 { written } else { none }
 }
 
 fn stack_of(file: StackFile) -> Stack {
@@ -183,14 +177,13 @@ fn check_sigmas(processes: [ProcessEntry], dimensions: [DimensionEntry]) {
       and are_parts_possible(dimensions))
 
   for entry in processes {
-    if not (0 < entry.sigma <= 1_000_000) { fail bad_process_sigma(entry.name, short(entry.sigma)) }
+    if sigmas.objection(entry.name, :process, :decoded(entry.sigma)) is some(error) { fail error }
   }
 
   for entry in dimensions {
-    if entry.purchased is some(part) and part.sigma is some(sigma) {
-      (least, most) = part.sigma_limits()
-      if not (least <= sigma <= most) { fail bad_part_sigma(entry.name, short(sigma), part) }
-    }
+    part = entry.purchased else continue
+    sigma = part.sigma else continue
+    if sigmas.objection(entry.name, :part(part), :decoded(sigma)) is some(error) { fail error }
   }
 }
 
@@ -198,23 +191,6 @@ spec fn are_parts_possible(entries: [DimensionEntry]) -> Bool {
   every entry in entries {
     if entry.purchased is some(part) { has_possible_sigmas(:purchased(part)) }
   }
-}
-
-fn bad_process_sigma(name: Str, sigma: Str) -> InvalidFile {
-  most = if sigma == "0" { "" } else { " and at most 1000000" }
-  invalid(:process, name, "can't have a sigma of {sigma}: it must be at least 0.000001{most}")
-}
-
-fn bad_part_sigma(name: Str, sigma: Str, part: Purchase) -> InvalidFile {
-  (least, most) = part.sigma_limits()
-  problem = "can't have a sigma of {sigma} in a band of {short(part.band())}"
-  invalid(:dimension, name, "{problem}: {sigma_advice(least, most)}")
-}
-
-fn sigma_advice(least: Length, most: Length) -> Text {
-  if least > most { return "no sigma of six places fits, but it may be left out" }
-  if least == most { return "it must be {short(least)}, or may be left out" }
-  "it must be {short(least)} to {short(most)}, or may be left out"
 }
 
 fn read_processes(entries: [ProcessEntry]) -> Shop {
