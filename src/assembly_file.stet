@@ -2,11 +2,12 @@
 import json { Json }
 import ./bad_entry
 import ./dimension { Dimension }
+import ./entries { DimensionEntry, ProcessEntry, are_listed, dimensions_of }
 import ./lengths { Step }
 import ./names { Name, as_seen }
 import ./refusal { InvalidFile, invalid }
 import ./stack { Assembly, Clearance, Effect, Effects, Gap, Gaps, Target }
-import ./stack_file { DimensionEntry, ProcessEntry, are_listed }
+import ./stack_file
 
 // The two fields that say which kind of file this is.
 data Outline is Json { clearance: json.RawJson?, gaps: json.RawJson? }
@@ -104,7 +105,7 @@ pub fn read(bytes: [u8]) -> Assembly {
 fn assembly_of(file: AssemblyFile) -> Assembly {
   claim if succeeds { file.describes(result) }
 
-  dimensions = stack_file.dimensions_of(file.processes, file.dimensions)
+  dimensions = dimensions_of(file.processes, file.dimensions)
   var names = Set<Text>(), listed = List<Gap>()
   for entry in file.gaps {
     if not names.add(as_seen(entry.name)) { fail invalid(:gap, entry.name, "is listed twice") }

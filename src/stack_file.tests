@@ -1,3 +1,5 @@
+import ./dimension { Offer, Process }
+import ./lengths { Length }
 import ./stack { Margins }
 
 const sample = """
