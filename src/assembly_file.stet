@@ -1,13 +1,12 @@
 // Reads an assembly from a file that has `gaps`. README.md describes the format.
 import json { Json }
-import ./bad_entry
+import ./decode_fault
 import ./dimension { Dimension }
 import ./entries { DimensionEntry, ProcessEntry, are_listed, dimensions_of }
 import ./lengths { Step }
 import ./names { Name, as_seen }
 import ./refusal { InvalidFile, invalid }
 import ./stack { Assembly, Clearance, Effect, Effects, Gap, Gaps, Target }
-import ./stack_file
 
 // The two fields that say which kind of file this is.
 data Outline is Json { clearance: json.RawJson?, gaps: json.RawJson? }
@@ -30,7 +29,7 @@ const top_level_fields = [
 
 // In a file of neither kind, an unknown field may be a misspelled `clearance` or `gaps`.
 fn refuse_unknown_field(bytes: [u8]) {
-  document = bad_entry.parse(bytes) catch e { fail InvalidFile { message: "{e}" } }
+  document = decode_fault.parse_leniently(bytes) catch e { fail InvalidFile { message: "{e}" } }
   document.deny_unknown_names(top_level_fields) catch e {
     // The error's own text hides the name.
     is_word =
@@ -95,11 +94,19 @@ pub fn read(bytes: [u8]) -> Assembly {
     }
   }
 
-  file = json.decode_strict<AssemblyFile>(bytes) catch e {
-    fail stack_file.unreadable(bytes, e, has_gaps: true)
+  file = json.decode_strict<AssemblyFile>(bytes) catch e { fail unreadable(bytes, e) }
+  assembly_of(file)
+}
+
+// A dimension that's copied from a file with a `clearance` still has its effect, so that mistake
+// gets its own words.
+fn unreadable(bytes: [u8], error: json.Error) -> InvalidFile {
+  fault = decode_fault.find(bytes, error)
+  if fault is :in_entry(entry) and entry.kind is :dimension and entry.field_names.has("effect") {
+    return invalid(:dimension, entry.name, "can't have an effect in a file with gaps")
   }
 
-  assembly_of(file)
+  fault.refusal(error)
 }
 
 fn assembly_of(file: AssemblyFile) -> Assembly {

@@ -1,5 +1,6 @@
 import ./dimension { Offer, Process }
 import ./lengths { Length }
+import ./refusal { InvalidFile }
 import ./stack { Margins }
 
 const sample = """
