@@ -1,3 +1,5 @@
+import ./file_kind
+
 const end_play = `{"name": "end play", "clearance": {"min": 0.17, "max": 0.35}, "opens": ["shaft"], "closes": ["bearing"]}`
 const seal_gap = `{"name": "seal gap", "clearance": {"min": 0.1, "max": 0.4}, "target_yield": 90, "opens": ["hub"], "closes": ["shaft"]}`
 
@@ -27,41 +29,6 @@ test "a dimension can open one gap and close another" {
   expect pulley.gaps.map(gap => gap.name) == ["end play", "seal gap"]
   expect pulley.gaps[0].effects == Map.of_pairs([(0, Effect.opens), (1, Effect.closes)])
   expect pulley.gaps[1].effects == Map.of_pairs([(0, Effect.closes), (2, Effect.opens)])
-}
-
-test "a file has a clearance or gaps, and not both" {
-  expect has_gaps(each(`{"gaps": []}`, `{"gaps": null}`, "\u{feff}{sample}"))
-  expect not has_gaps(`{"clearance": {}}`)
-  expect has_gaps(
-    each(
-      `{"name": "x"}`,
-      `{"unit": 1, "drawing_step": 0, "target_yield": 1, "processes": [{"x": 1}], "dimensions": 1}`,
-      `{"gaps": [], "clearance": {}, "play": 1}`,
-      `{"gaps": [], "clearance": {}}`,
-      `{"gaps": null, "clearance": {}}`,
-      `{"gaps": [], "clearance": null}`,
-    )
-  ) fails InvalidFile { message: `the file needs "clearance" or "gaps", but not both` }
-}
-
-test "in a file with neither, the first unknown field is named, whatever else is wrong" {
-  (file, message) = each(
-    (`{"clearence": {}}`, "clearence isn't allowed here. Did you mean clearance?"),
-    (`{"name": 1, "name": 2, "gasp": null}`, "gasp isn't allowed here. Did you mean gaps?"),
-    (`{"clearance ": {}}`, `"clearance " isn't allowed here. Did you mean clearance?`),
-    (`{"drawing_stp": 1}`, "drawing_stp isn't allowed here. Did you mean drawing_step?"),
-    (`{"dimensions": [{"x": 1}], "play": {}, "gasp": []}`, "play isn't allowed here"),
-    (`{"Spiel größe": {}}`, `"Spiel größe" isn't allowed here`),
-    (`{"": {}}`, `"" isn't allowed here`),
-  )
-  refusal = {
-    _ = has_gaps(file)
-    "nothing"
-  } catch e {
-    e.message
-  }
-
-  expect refusal == message
 }
 
 test "a gap with no target takes the file's, which is otherwise optional" {
@@ -132,5 +99,7 @@ test "a damaged file is read or refused, and never crashes" (position: u16, new_
   var bytes = copy sample.bytes
   index = Int(position) % bytes.size
   if new_byte is some(byte) { bytes[index] = byte } else { bytes.truncate(index) }
-  _ = (has_gaps(bytes) and read(bytes).gaps.size > 0) catch e { expect not e.message.is_empty() }
+  _ = (file_kind.read(bytes) is :assembly and read(bytes).gaps.size > 0) catch e {
+    expect not e.message.is_empty()
+  }
 }

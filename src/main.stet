@@ -6,6 +6,7 @@ import cli
 import io
 import system
 import ./assembly_file
+import ./file_kind
 import ./joint_planner
 import ./joint_report
 import ./planner
@@ -98,14 +99,18 @@ fn main() -> u8 {
 
 // Returns the report on a file of either kind, and whether it's a plan to work to.
 fn answer(bytes: [u8], proof_limit: Size) -> (Text, Bool) {
-  if assembly_file.has_gaps(bytes) {
-    assembly = assembly_file.read(bytes)
-    joint = joint_planner.plan_for(assembly, proof_limit)
-    has_plan = joint.verdict is not :out_of_reach | :too_close_to_call
-    return (joint_report.report(assembly, joint), has_plan)
+  match file_kind.read(bytes) {
+    :stack => {
+      stack = stack_file.read(bytes)
+      outcome = planner.plan_for(stack, proof_limit)
+      has_plan = outcome.verdict is not :out_of_reach(_) | :too_close_to_call(_)
+      (report.report(stack, outcome), has_plan)
+    }
+    :assembly => {
+      assembly = assembly_file.read(bytes)
+      outcome = joint_planner.plan_for(assembly, proof_limit)
+      has_plan = outcome.verdict is not :out_of_reach | :too_close_to_call
+      (joint_report.report(assembly, outcome), has_plan)
+    }
   }
-
-  stack = stack_file.read(bytes)
-  outcome = planner.plan_for(stack, proof_limit)
-  (report.report(stack, outcome), outcome.verdict is not :out_of_reach(_) | :too_close_to_call(_))
 }
