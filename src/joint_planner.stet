@@ -1,22 +1,16 @@
 // Takes an assembly to one plan for all its gaps, and says what's known about that plan.
 import ./dimension { Callout, Dimension, is_permitted }
-import ./joint_exhaustive { is_least_cost }
+import ./joint_exhaustive
+import ./joint_search
 import ./lengths { Variance }
 import ./plan { Cap, Plan, gap_variance, is_choice_for, tightest_is_best }
 import ./prices { Prices }
 import ./reference { clearly_misses, may_meet, spread_never_helps }
 import ./stack { Assembly, Gap, Margins, Percent, Target }
+import ./verdict { Verdict }
 import ./yields { Budget, YieldError, Yields, is_bell_curve_yield }
-import ./joint_search
 
 pub data Outcome { plan: Plan, verdict: Verdict, gaps: List<GapOutcome> }
-
-pub type Verdict =
-  | cheapest
-  | not_proved_cheapest  // The search stopped at its limit.
-  | close_rival          // Floats can't settle whether a cheaper plan meets every target.
-  | out_of_reach         // Some gap is, and the plan is the tightest.
-  | too_close_to_call    // The same, but no gap is out of reach.
 
 pub data GapOutcome {
   variance: Variance,
@@ -158,10 +152,9 @@ pub fn plan_for(assembly: Assembly, proof_limit: Size) -> Outcome {
     search(dimensions, gaps, budgets, proof_limit)
   }
 
-  has_plan = verdict is not :out_of_reach | :too_close_to_call
   var outcomes = List<GapOutcome>()
   for g, gap in gaps {
-    outcomes.push(confirmed(assembly, gap, plan, standings[g], has_plan))
+    outcomes.push(confirmed(assembly, gap, plan, standings[g], verdict.has_plan))
   }
 
   Outcome { plan, verdict, gaps: outcomes }

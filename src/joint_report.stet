@@ -1,10 +1,11 @@
 // The report on an assembly with gaps. Each gap's figures are worded as a stack's are.
 import unicode
 import ./dimension { Dimension }
-import ./joint_planner { GapOutcome, Outcome, Verdict }
+import ./joint_planner { GapOutcome, Outcome }
 import ./plan { Plan }
 import ./report as wording { not_a_plan, shows, total_columns, yield_rows }
 import ./stack { Assembly, Gap }
+import ./verdict { Verdict }
 import ./yields
 
 pub fn report(assembly: Assembly, outcome: Outcome) -> Text {

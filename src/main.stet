@@ -13,6 +13,7 @@ import ./planner
 import ./refusal { InvalidFile }
 import ./report
 import ./stack_file
+import ./verdict { Verdict }
 import ./yields { YieldError }
 
 // Finds an inexpensive set of tolerances that lets an assembly fit.
@@ -67,7 +68,7 @@ fn main() -> u8 {
   // Once there's a report, the exit code says whether the target is met.
   claim if io.write_stdout returned _ {
     every planner.plan_for(_, _) returned outcome {
-      result == if outcome.verdict is :out_of_reach(_) | :too_close_to_call(_) { 1 } else { 0 }
+      result == if outcome.finding is :out_of_reach(_) | :too_close_to_call(_) { 1 } else { 0 }
     }
   }
 
@@ -85,7 +86,7 @@ fn main() -> u8 {
     return complain(bad_input, "{e}")
   }
 
-  (text, has_plan) = answer(bytes, options.proof_limit) catch e {
+  (text, verdict) = answer(bytes, options.proof_limit) catch e {
     return match e {
       InvalidFile(problem) => complain(bad_input, problem.message)
       YieldError(problem) => complain(no_report, "{problem.message}")
@@ -94,23 +95,21 @@ fn main() -> u8 {
 
   io.write_stdout(text) catch e { return complain(no_report, "the report is incomplete: {e}") }
 
-  if has_plan { target_met } else { no_plan }
+  if verdict.has_plan { target_met } else { no_plan }
 }
 
-// Returns the report on a file of either kind, and whether it's a plan to work to.
-fn answer(bytes: [u8], proof_limit: Size) -> (Text, Bool) {
+// Returns the report on a file of either kind, and its verdict.
+fn answer(bytes: [u8], proof_limit: Size) -> (Text, Verdict) {
   match file_kind.read(bytes) {
     :stack => {
       stack = stack_file.read(bytes)
       outcome = planner.plan_for(stack, proof_limit)
-      has_plan = outcome.verdict is not :out_of_reach(_) | :too_close_to_call(_)
-      (report.report(stack, outcome), has_plan)
+      (report.report(stack, outcome), outcome.finding.verdict())
     }
     :assembly => {
       assembly = assembly_file.read(bytes)
       outcome = joint_planner.plan_for(assembly, proof_limit)
-      has_plan = outcome.verdict is not :out_of_reach | :too_close_to_call
-      (joint_report.report(assembly, outcome), has_plan)
+      (joint_report.report(assembly, outcome), outcome.verdict)
     }
   }
 }

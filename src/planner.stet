@@ -6,6 +6,7 @@ import ./plan { Plan, is_choice_for, total_variance }
 import ./reference { clearly_misses, may_meet, spread_never_helps }
 import ./search
 import ./stack { Percent, Stack }
+import ./verdict { Verdict }
 import ./yields { Budget, YieldError, Yields, is_bell_curve_yield }
 
 pub data Outcome {
@@ -14,15 +15,24 @@ pub data Outcome {
   // For parts made only to the tolerances shown, or none if there's no plan.
   drawn_yield: Percent?,
   budget: Budget?,  // This is none if no variance meets the target.
-  verdict: Verdict,
+  finding: Finding,
 }
 
-pub type Verdict =
+// The verdict on a stack, with what its report says in support.
+pub type Finding =
   | cheapest(Progress)
   | not_proved_cheapest(Progress)
-  | close_rival  // Floats can't settle whether a cheaper plan meets the target.
-  | out_of_reach(culprit: Size)  // The plan is the tightest, and this dimension varies most in it.
-  | too_close_to_call(culprit: Size)  // The same, but it may only miss by rounding.
+  | close_rival
+  | out_of_reach(culprit: Size)  // This dimension varies most in the tightest plan.
+  | too_close_to_call(culprit: Size)
+
+pub table Finding.verdict(self) -> Verdict {
+  :cheapest(_)            => :cheapest
+  :not_proved_cheapest(_) => :not_proved_cheapest
+  :close_rival            => :close_rival
+  :out_of_reach(_)        => :out_of_reach
+  :too_close_to_call(_)   => :too_close_to_call
+}
 
 // What the plan cost after each stage of the quick search.
 pub data Progress { tightened: Money, swapped: Money }
@@ -66,12 +76,12 @@ pub fn plan_for(stack: Stack, proof_limit: Size) -> Outcome {
   claim if succeeds {
     result.yields.are_for(stack.margins(), result.plan.variance)
       and (result.yields.normal < stack.gap.target)
-        == (result.verdict is :out_of_reach(_) | :too_close_to_call(_))
+        == (result.finding is :out_of_reach(_) | :too_close_to_call(_))
   }
 
   // Every plan, and nothing else, has a yield for the tolerances that are shown.
   claim if succeeds {
-    (result.drawn_yield is none) == (result.verdict is :out_of_reach(_) | :too_close_to_call(_))
+    (result.drawn_yield is none) == (result.finding is :out_of_reach(_) | :too_close_to_call(_))
   }
 
   claim if succeeds and result.drawn_yield is some(drawn) {
@@ -80,11 +90,11 @@ pub fn plan_for(stack: Stack, proof_limit: Size) -> Outcome {
   }
 
   claim if succeeds {
-    is_justified(stack.dimensions, result.budget, result.plan, result.verdict)
+    is_justified(stack.dimensions, result.budget, result.plan, result.finding)
   }
 
   // These two go by the target itself, so they hold only if the budget is right.
-  claim if succeeds and result.verdict is :cheapest(_) | :not_proved_cheapest(_) | :close_rival {
+  claim if succeeds and result.finding is :cheapest(_) | :not_proved_cheapest(_) | :close_rival {
     not clearly_misses(stack.margins(), result.plan.variance, stack.gap.target)
   }
 
@@ -92,7 +102,7 @@ pub fn plan_for(stack: Stack, proof_limit: Size) -> Outcome {
     every rival: Plan {
       if is_choice_for(stack.dimensions, rival.callouts)
           and may_meet(stack.margins(), rival.variance, stack.gap.target) {
-        match result.verdict {
+        match result.finding {
           :cheapest(_) => result.plan.cost <= rival.cost
           :not_proved_cheapest(_) | :close_rival | :too_close_to_call(_) => true
           :out_of_reach(_) => false
@@ -103,11 +113,11 @@ pub fn plan_for(stack: Stack, proof_limit: Size) -> Outcome {
 
   margins = stack.margins()
   budget = yields.variance_budget(margins, stack.gap.target)
-  (plan, verdict) = decide(stack, budget, proof_limit)
+  (plan, finding) = decide(stack, budget, proof_limit)
 
   // The search went by the budget alone, so ask about the plan itself before promising anything.
   figures = yields.at(margins, plan.variance)
-  has_plan = verdict is not :out_of_reach(_) | :too_close_to_call(_)
+  has_plan = finding.verdict().has_plan
   if (figures.normal >= stack.gap.target) != has_plan { fail YieldError.inconsistent }
 
   drawn_yield: Percent? = if has_plan {
@@ -116,16 +126,16 @@ pub fn plan_for(stack: Stack, proof_limit: Size) -> Outcome {
     none
   }
 
-  Outcome { plan, yields: figures, drawn_yield, budget, verdict }
+  Outcome { plan, yields: figures, drawn_yield, budget, finding }
 }
 
 spec fn is_justified(
   dimensions: [Dimension],
   budget: Budget?,
   plan: Plan,
-  verdict: Verdict,
+  finding: Finding,
 ) -> Bool {
-  match verdict {
+  match finding {
     :cheapest(_) => budget is some(most)
       and plan.variance <= most.meets
       and is_least_cost(dimensions, most.may_meet, plan.cost)
@@ -142,7 +152,7 @@ spec fn is_justified(
   }
 }
 
-fn decide(stack: Stack, budget: Budget?, proof_limit: Size) -> (Plan, Verdict) {
+fn decide(stack: Stack, budget: Budget?, proof_limit: Size) -> (Plan, Finding) {
   claim if succeeds {
     is_choice_for(stack.dimensions, result.0.callouts)
       and is_justified(stack.dimensions, budget, result.0, result.1)

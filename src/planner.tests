@@ -28,25 +28,25 @@ fn trap() -> Stack {
 test "the exhaustive search finds what tightening and swaps miss" {
   outcome = plan_for(trap(), ample)
   expect processes(outcome.plan) == "0 0 0 1" and outcome.plan.cost == 5.9
-  expect outcome.verdict == :cheapest(Progress { tightened: 6, swapped: 6 })
+  expect outcome.finding == :cheapest(Progress { tightened: 6, swapped: 6 })
 }
 
 test "a plan isn't called cheapest if the proof was cut short" {
   outcome = plan_for(trap(), 3)
   expect processes(outcome.plan) == "1 1 1 0"
-  expect outcome.verdict == :not_proved_cheapest(Progress { tightened: 6, swapped: 6 })
+  expect outcome.finding == :not_proved_cheapest(Progress { tightened: 6, swapped: 6 })
 }
 
 test "the blame goes to what varies most at its best, and not at its cheapest" {
   dimensions = [made([(1, 0.5), (2, 0.01)]), purchased(1, 0.04), made([(1, 0.03)])]
   outcome = plan_for(stack_of(dimensions, Clearance { min: -0.1, max: 0.1 }), ample)
-  expect outcome.verdict == :out_of_reach(1) and processes(outcome.plan) == "1 - 0"
+  expect outcome.finding == :out_of_reach(1) and processes(outcome.plan) == "1 - 0"
 }
 
 test "no plan can mend a gap that's outside the clearance on average, or on its edge" {
   clearance = Clearance { min: each(0, 0.01), max: 1 }
   outcome = plan_for(stack_of([made([(1, 0.5), (2, 0.000001)])], clearance, 50.00001), ample)
-  expect outcome.verdict == :out_of_reach(0)
+  expect outcome.finding == :out_of_reach(0)
 }
 
 // With a sigma of 0.018521 for the made dimension, the yield is 99.9999000000000004%, as worked out
@@ -59,22 +59,22 @@ fn knife_edge(menu: [(Price, Extent)]) -> Stack {
 
 test "a plan isn't called cheapest if a cheaper one only just meets the target" {
   outcome = plan_for(knife_edge([(1, 0.018521), (9, 0.001)]), ample)
-  expect outcome.plan.cost == 9 and outcome.verdict == :close_rival
+  expect outcome.plan.cost == 9 and outcome.finding == :close_rival
 }
 
 test "a rival that's too close to call doesn't matter unless it's cheaper" {
   outcome = plan_for(knife_edge([(each(9, 10), 0.018521), (9, 0.001)]), ample)
-  expect processes(outcome.plan) == "1 - - - -" and outcome.verdict is :cheapest(_)
+  expect processes(outcome.plan) == "1 - - - -" and outcome.finding is :cheapest(_)
 }
 
 test "a limit that's enough to find a close rival is enough to find the plan" {
   limit = each(0..10)
-  verdict = plan_for(knife_edge([(1, 0.018521), (9, 0.001)]), limit).verdict
-  expect if limit < 6 { verdict is :not_proved_cheapest(_) } else { verdict is :close_rival }
+  finding = plan_for(knife_edge([(1, 0.018521), (9, 0.001)]), limit).finding
+  expect if limit < 6 { finding is :not_proved_cheapest(_) } else { finding is :close_rival }
 }
 
 test "a target that's only just met isn't called out of reach" {
-  expect plan_for(knife_edge([(1, 0.018521)]), ample).verdict == :too_close_to_call(0)
+  expect plan_for(knife_edge([(1, 0.018521)]), ample).finding == :too_close_to_call(0)
 }
 
 test "a wrong yield from Python can't put a target out of reach" {
@@ -219,11 +219,11 @@ test "small stacks agree with trying every combination" {
     outcome = plan_for(goal, ample)
     match least_cost(menus, goal, 0, 0.0) {
       none => {
-        expect outcome.verdict is :out_of_reach(_)
+        expect outcome.finding is :out_of_reach(_)
         out_of_reach += 1
       }
       some(least) => {
-        :cheapest(progress) = outcome.verdict else panic("a small stack is settled")
+        :cheapest(progress) = outcome.finding else panic("a small stack is settled")
         expect outcome.plan.cost == least
         if progress.swapped < progress.tightened { saved_by_swaps += 1 }
         if least < progress.swapped { saved_by_proof += 1 }

@@ -42,7 +42,7 @@ pub fn heading(gap: Gap, dimensions: [Dimension], unit: Str) -> Text {
 }
 
 fn verdict(stack: Stack, outcome: Outcome) -> Text {
-  claim match outcome.verdict {
+  claim match outcome.finding {
     :cheapest(_) =>
       result.starts_with("This plan meets the target, and is proved to be the cheapest")
     :not_proved_cheapest(_) | :close_rival => result.starts_with(
@@ -52,23 +52,23 @@ fn verdict(stack: Stack, outcome: Outcome) -> Text {
     :too_close_to_call(_) => result.starts_with("THE TARGET IS TOO CLOSE TO CALL")
   }
 
-  claim if outcome.verdict is :out_of_reach(culprit) | :too_close_to_call(culprit)
+  claim if outcome.finding is :out_of_reach(culprit) | :too_close_to_call(culprit)
       and outcome.plan.variance > 0 {
     result.contains("Most responsible for the spread: {stack.dimensions[culprit].name},")
   }
 
-  claim if outcome.verdict is :out_of_reach(_) | :too_close_to_call(_)
+  claim if outcome.finding is :out_of_reach(_) | :too_close_to_call(_)
       and outcome.plan.variance > 0
       and stack.margins().nearest() <= 0 {
     result.contains("of the variance.\nCheck the nominal sizes")
   }
 
   // A table that misses the target is never left to pass for a plan.
-  claim if outcome.verdict is :out_of_reach(_) | :too_close_to_call(_) {
+  claim if outcome.finding is :out_of_reach(_) | :too_close_to_call(_) {
     result.ends_with("It isn't a plan to work to.")
   }
 
-  match outcome.verdict {
+  match outcome.finding {
     :cheapest(progress) => """
       This plan meets the target, and is proved to be the cheapest that does.
       {costs_so_far(progress)}, and an exhaustive search {outcome.plan.cost}.
