@@ -1,40 +1,19 @@
 // Takes an assembly to one plan for all its gaps, and says what's known about that plan.
 import ./dimension { Callout, Dimension, is_permitted }
+import ./gap_outcome {
+  GapOutcome, Standing, confirmed, is_justified, is_most_responsible, standing_of,
+}
 import ./joint_exhaustive
 import ./joint_search
 import ./lengths { Variance }
-import ./plan { Cap, Plan, gap_variance, is_choice_for, tightest_is_best }
+import ./plan { Cap, Plan, gap_variance, is_choice_for }
 import ./prices { Prices }
 import ./reference { clearly_misses, may_meet, spread_never_helps }
-import ./stack { Assembly, Gap, Margins, Percent, Target }
+import ./stack { Assembly, Gap, Margins, Target }
 import ./verdict { Verdict }
-import ./yields { Budget, YieldError, Yields, is_bell_curve_yield }
+import ./yields { Budget, is_bell_curve_yield }
 
 pub data Outcome { plan: Plan, verdict: Verdict, gaps: List<GapOutcome> }
-
-pub data GapOutcome {
-  variance: Variance,
-  yields: Yields,
-  // For parts made only to the tolerances shown, or none if there's no plan.
-  drawn_yield: Percent?,
-  standing: Standing,
-}
-
-// The culprit is the position of the dimension that varies most in the gap, with all at their best.
-pub type Standing = met | out_of_reach(culprit: Size) | too_close_to_call(culprit: Size)
-
-// Even at its best, this dimension of the gap varies as much as any other in it does at its best.
-spec fn is_most_responsible(dimensions: [Dimension], gap: Gap, culprit: Size) -> Bool {
-  culprit < dimensions.size
-    and gap.effects.has(culprit)
-    and every best in dimensions[culprit].callouts {
-      every at, other in dimensions {
-        if gap.effects.has(at) {
-          any callout in other.callouts { callout.sigma <= best.sigma }
-        }
-      }
-    }
-}
 
 // With these callouts, the gap's true yield could be on or above its target.
 spec fn may_meet_in(gap: Gap, margins: Margins, callouts: [Callout]) -> Bool {
@@ -154,7 +133,9 @@ pub fn plan_for(assembly: Assembly, proof_limit: Size) -> Outcome {
 
   var outcomes = List<GapOutcome>()
   for g, gap in gaps {
-    outcomes.push(confirmed(assembly, gap, plan, standings[g], verdict.has_plan))
+    outcomes.push(
+      confirmed(dimensions, gap, assembly.drawing_step, plan, standings[g], verdict.has_plan)
+    )
   }
 
   Outcome { plan, verdict, gaps: outcomes }
@@ -183,74 +164,12 @@ spec fn leaves_out_none(budget: Budget?, margins: Margins, target: Target) -> Bo
   }
 }
 
-// The tightest plan is the best for every gap at once, so it alone settles what can be reached.
 fn standings_of(dimensions: [Dimension], gaps: [Gap], budgets: [Budget?]) -> List<Standing> {
   claim result.size == gaps.size
     and every g, gap in gaps { is_justified(dimensions, gap, budgets[g], result[g]) }
 
   tightest = Plan.tightest(dimensions)
-  var standings = List<Standing>()
-  for g, gap in gaps {
-    proof tightest_is_best(dimensions, tightest.callouts, gap)
-    standing = standing_of(gap, budgets[g], tightest)
-    prove is_justified(dimensions, gap, budgets[g], standing)
-    standings.push(standing)
-  }
-
-  standings
-}
-
-spec fn is_justified(
-  dimensions: [Dimension],
-  gap: Gap,
-  budget: Budget?,
-  standing: Standing,
-) -> Bool {
-  match standing {
-    :met => budget is not none
-    :too_close_to_call(culprit) => is_out_of_reach(dimensions, gap, budget?.meets)
-      and is_most_responsible(dimensions, gap, culprit)
-    :out_of_reach(culprit) => is_out_of_reach(dimensions, gap, budget?.may_meet)
-      and is_most_responsible(dimensions, gap, culprit)
-  }
-}
-
-spec fn is_out_of_reach(dimensions: [Dimension], gap: Gap, budget: Variance?) -> Bool {
-  most = budget else return true
-  every rival: List<Callout> {
-    if is_choice_for(dimensions, rival) { gap_variance(gap, rival) > most }
-  }
-}
-
-fn standing_of(gap: Gap, budget: Budget?, tightest: Plan) -> Standing {
-  variance = tightest.variance_in(gap)
-  if budget is some(most) and variance <= most.meets { return :met }
-
-  culprit = widest_in(gap, tightest.callouts)
-  if budget is some(most) and variance <= most.may_meet { return :too_close_to_call(culprit) }
-  :out_of_reach(culprit)
-}
-
-// The position of the gap's dimension that varies most, or of the first if there's a tie.
-fn widest_in(gap: Gap, callouts: [Callout]) -> Size {
-  claim result < callouts.size and gap.effects.has(result)
-  claim every at, callout in callouts {
-    if gap.effects.has(at) { callout.sigma <= callouts[result].sigma }
-  }
-
-  var widest: Size? = none
-  for at, callout in callouts {
-    invariant every seen in 0..at {
-      if gap.effects.has(seen) {
-        widest is some(other) and callouts[seen].sigma <= callouts[other].sigma
-      }
-    }
-
-    is_widest = if widest is some(other) { callout.sigma > callouts[other].sigma } else { true }
-    if is_widest and gap.effects.has(at) { widest = at }
-  }
-
-  widest else panic("a gap has a dimension")
+  List.filled_by(gaps.size, g => standing_of(dimensions, gaps[g], budgets[g], tightest))
 }
 
 spec fn may_be_within(gaps: [Gap], budgets: [Budget?], callouts: [Callout]) -> Bool {
@@ -313,25 +232,4 @@ fn search(
     runner_up.plan,
     if best.is_cheapest and runner_up.is_cheapest { :close_rival } else { :not_proved_cheapest },
   )
-}
-
-// The searches went by the budgets alone, so ask about the plan itself before promising anything.
-fn confirmed(
-  assembly: Assembly,
-  gap: Gap,
-  plan: Plan,
-  standing: Standing,
-  has_plan: Bool,
-) -> GapOutcome {
-  (margins, variance) = (gap.margins(assembly.dimensions), plan.variance_in(gap))
-  figures = yields.at(margins, variance)
-  if (figures.normal >= gap.target) != (standing is :met) { fail YieldError.inconsistent }
-
-  drawn_yield: Percent? = if has_plan {
-    yields.at(margins, plan.drawn_variance_in(gap, assembly.drawing_step)).normal
-  } else {
-    none
-  }
-
-  GapOutcome { variance, yields: figures, drawn_yield, standing }
 }

@@ -3,6 +3,7 @@ import ./dimension { Price }
 import ./examples { gap_of, made, processes, purchased }
 import ./lengths { Extent, Offset }
 import ./stack { Clearance, Dimensions, Gaps, Target }
+import ./yields { YieldError }
 
 const ample = 1_000_000
 

@@ -1,7 +1,8 @@
 // The report on an assembly with gaps. Each gap's figures are worded as a stack's are.
 import unicode
 import ./dimension { Dimension }
-import ./joint_planner { GapOutcome, Outcome }
+import ./gap_outcome { GapOutcome }
+import ./joint_planner { Outcome }
 import ./plan { Plan }
 import ./report as wording { not_a_plan, shows, total_columns, yield_rows }
 import ./stack { Assembly, Gap }

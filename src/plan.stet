@@ -24,6 +24,12 @@ pub spec fn gap_variance(gap: Gap, callouts: [Callout]) -> Int {
   })
 }
 
+// A gap that has every dimension has all the variance.
+pub proof fn whole_gap_has_total(gap: Gap, callouts: [Callout]) {
+  require every at in 0..callouts.size { gap.effects.has(at) }
+  claim gap_variance(gap, callouts) == total_variance(callouts)
+}
+
 pub proof fn gap_variance_step(gap: Gap, callouts: [Callout], at: Int) {
   require 0 <= at < callouts.size
   claim gap_variance(gap, callouts[..at + 1])
@@ -127,13 +133,15 @@ pub fn Plan.tightest(dimensions: [Dimension]) -> Plan {
   }))
 }
 
+pub spec fn is_tightest(dimensions: [Dimension], callouts: [Callout]) -> Bool {
+  callouts.size == dimensions.size and every i, dimension in dimensions {
+    every callout in dimension.callouts { callouts[i].sigma <= callout.sigma }
+  }
+}
+
 // Less spread in every dimension is less in any gap.
 pub proof fn tightest_is_best(dimensions: [Dimension], tightest: [Callout], gap: Gap) {
-  require tightest.size == dimensions.size
-  require every i, dimension in dimensions {
-    every callout in dimension.callouts { tightest[i].sigma <= callout.sigma }
-  }
-
+  require is_tightest(dimensions, tightest)
   claim every rival: List<Callout> {
     if is_choice_for(dimensions, rival) { gap_variance(gap, rival) >= gap_variance(gap, tightest) }
   }

@@ -1,13 +1,13 @@
 // Takes a stack to its plan, and says what's known about that plan.
-import ./dimension { Callout, Dimension, Money, is_permitted }
+import ./dimension { Money, is_permitted }
 import ./exhaustive { is_least_cost }
-import ./lengths { Variance }
-import ./plan { Plan, is_choice_for, total_variance }
+import ./gap_outcome { confirmed, is_most_responsible, is_out_of_reach, standing_of }
+import ./plan { Plan, is_choice_for, whole_gap_has_total }
 import ./reference { clearly_misses, may_meet, spread_never_helps }
 import ./search
 import ./stack { Percent, Stack }
 import ./verdict { Verdict }
-import ./yields { Budget, YieldError, Yields, is_bell_curve_yield }
+import ./yields { Budget, Yields, is_bell_curve_yield }
 
 pub data Outcome {
   plan: Plan,
@@ -36,22 +36,6 @@ pub table Finding.verdict(self) -> Verdict {
 
 // What the plan cost after each stage of the quick search.
 pub data Progress { tightened: Money, swapped: Money }
-
-spec fn is_out_of_reach(dimensions: [Dimension], budget: Variance?) -> Bool {
-  most = budget else return true
-  every rival: List<Callout> {
-    if is_choice_for(dimensions, rival) { total_variance(rival) > most }
-  }
-}
-
-// Even at its best, this dimension varies as much as any other does at its best.
-spec fn is_most_responsible(dimensions: [Dimension], culprit: Size) -> Bool {
-  culprit < dimensions.size and every best in dimensions[culprit].callouts {
-    every other in dimensions {
-      any callout in other.callouts { callout.sigma <= best.sigma }
-    }
-  }
-}
 
 // `proof_limit` is how many partial plans may be weighed in proving one cheapest.
 pub fn plan_for(stack: Stack, proof_limit: Size) -> Outcome {
@@ -90,7 +74,7 @@ pub fn plan_for(stack: Stack, proof_limit: Size) -> Outcome {
   }
 
   claim if succeeds {
-    is_justified(stack.dimensions, result.budget, result.plan, result.finding)
+    is_justified(stack, result.budget, result.plan, result.finding)
   }
 
   // These two go by the target itself, so they hold only if the budget is right.
@@ -111,30 +95,23 @@ pub fn plan_for(stack: Stack, proof_limit: Size) -> Outcome {
     }
   }
 
-  margins = stack.margins()
-  budget = yields.variance_budget(margins, stack.gap.target)
-  (plan, finding) = decide(stack, budget, proof_limit)
-
-  // The search went by the budget alone, so ask about the plan itself before promising anything.
-  figures = yields.at(margins, plan.variance)
-  has_plan = finding.verdict().has_plan
-  if (figures.normal >= stack.gap.target) != has_plan { fail YieldError.inconsistent }
-
-  drawn_yield: Percent? = if has_plan {
-    yields.at(margins, plan.drawn_variance_in(stack.gap, stack.drawing_step)).normal
-  } else {
-    none
+  (dimensions, gap) = (stack.dimensions, stack.gap)
+  budget = yields.variance_budget(stack.margins(), gap.target)
+  tightest = Plan.tightest(dimensions)
+  standing = standing_of(dimensions, gap, budget, tightest)
+  (plan, finding) = match standing {
+    :met => best_plan(stack, budget else panic("a gap that's met has a budget"), proof_limit)
+    :out_of_reach(culprit) => (tightest, Finding.out_of_reach(culprit))
+    :too_close_to_call(culprit) => (tightest, Finding.too_close_to_call(culprit))
   }
 
-  Outcome { plan, yields: figures, drawn_yield, budget, finding }
+  proof whole_gap_has_total(gap, plan.callouts)
+  own = confirmed(dimensions, gap, stack.drawing_step, plan, standing, finding.verdict().has_plan)
+  Outcome { plan, yields: own.yields, drawn_yield: own.drawn_yield, budget, finding }
 }
 
-spec fn is_justified(
-  dimensions: [Dimension],
-  budget: Budget?,
-  plan: Plan,
-  finding: Finding,
-) -> Bool {
+spec fn is_justified(stack: Stack, budget: Budget?, plan: Plan, finding: Finding) -> Bool {
+  (dimensions, gap) = (stack.dimensions, stack.gap)
   match finding {
     :cheapest(_) => budget is some(most)
       and plan.variance <= most.meets
@@ -145,39 +122,30 @@ spec fn is_justified(
       and is_least_cost(dimensions, most.meets, plan.cost)
     :too_close_to_call(culprit) => budget is some(most)
       and plan.variance <= most.may_meet
-      and is_out_of_reach(dimensions, most.meets)
-      and is_most_responsible(dimensions, culprit)
-    :out_of_reach(culprit) =>
-      is_out_of_reach(dimensions, budget?.may_meet) and is_most_responsible(dimensions, culprit)
+      and is_out_of_reach(dimensions, gap, most.meets)
+      and is_most_responsible(dimensions, gap, culprit)
+    :out_of_reach(culprit) => is_out_of_reach(dimensions, gap, budget?.may_meet)
+      and is_most_responsible(dimensions, gap, culprit)
   }
 }
 
-fn decide(stack: Stack, budget: Budget?, proof_limit: Size) -> (Plan, Finding) {
+// The tightest plan has to be within the budget.
+fn best_plan(stack: Stack, budget: Budget, proof_limit: Size) -> (Plan, Finding) {
   claim if succeeds {
     is_choice_for(stack.dimensions, result.0.callouts)
-      and is_justified(stack.dimensions, budget, result.0, result.1)
+      and result.1 is :cheapest(_) | :not_proved_cheapest(_) | :close_rival
+      and is_justified(stack, budget, result.0, result.1)
   }
 
   dimensions = stack.dimensions
-  tightest = Plan.tightest(dimensions)
-  if budget is some(most) and tightest.variance <= most.meets {
-    tightened = search.tighten(dimensions, stack.margins(), most.meets)
-    swapped = search.swap_for_cheaper(dimensions, tightened, most.meets)
-    progress = Progress { tightened: tightened.cost, swapped: swapped.cost }
-    cheapest = exhaustive.cheapest(dimensions, most.may_meet, swapped, proof_limit)
-      else return (swapped, :not_proved_cheapest(progress))
-    if cheapest.variance <= most.meets { return (cheapest, :cheapest(progress)) }
+  tightened = search.tighten(dimensions, stack.margins(), budget.meets)
+  swapped = search.swap_for_cheaper(dimensions, tightened, budget.meets)
+  progress = Progress { tightened: tightened.cost, swapped: swapped.cost }
+  cheapest = exhaustive.cheapest(dimensions, budget.may_meet, swapped, proof_limit)
+    else return (swapped, :not_proved_cheapest(progress))
+  if cheapest.variance <= budget.meets { return (cheapest, :cheapest(progress)) }
 
-    runner_up = exhaustive.cheapest(dimensions, most.meets, swapped, proof_limit)
-      else panic("a smaller budget leaves no more plans to weigh")
-    return (runner_up, :close_rival)
-  }
-
-  culprit = tightest.callouts.find_max_by(callout => callout.sigma.units)
-    else panic("a stack has a dimension")
-  if budget is some(most) and tightest.variance <= most.may_meet {
-    return (tightest, :too_close_to_call(culprit))
-  }
-
-  (tightest, :out_of_reach(culprit))
+  runner_up = exhaustive.cheapest(dimensions, budget.meets, swapped, proof_limit)
+    else panic("a smaller budget leaves no more plans to weigh")
+  (runner_up, :close_rival)
 }

@@ -1,10 +1,11 @@
 import random
 import sim
 import ./bell_curve { BellCurve }
-import ./dimension { Price }
+import ./dimension { Dimension, Price }
 import ./examples { gap_of, gauge_block, made, processes, purchased }
 import ./lengths { Extent, Length }
 import ./stack { Clearance, Dimensions, Target }
+import ./yields { YieldError }
 
 const ample = 1_000_000
 

@@ -22,6 +22,7 @@ pub data Gap { name: Text, clearance: Clearance, target: Target, effects: Effect
 
 // Dimensions that are all in one gap, which has the stack's name.
 pub data Stack { unit: Text, dimensions: Dimensions, gap: Gap, drawing_step: Step? = none }
+  where every at in 0..dimensions.size { gap.effects.has(at) }
 
 pub type Gaps = List<Gap> where it.size > 0
 
