@@ -1,12 +1,12 @@
-// The report on an assembly with gaps. Each gap's figures are worded as a stack's are.
+// The report on an assembly with gaps.
 import unicode
 import ./dimension { Dimension }
 import ./gap_outcome { GapOutcome }
 import ./joint_planner { Outcome }
 import ./plan { Plan }
-import ./report as wording { not_a_plan, shows, total_columns, yield_rows }
 import ./stack { Assembly, Gap }
 import ./verdict { Verdict }
+import ./wording { not_a_plan, shows, total_columns, yield_rows }
 import ./yields
 
 pub fn report(assembly: Assembly, outcome: Outcome) -> Text {

@@ -1,11 +1,12 @@
-// The report that the planner reads.
+// The report on a stack.
 import unicode
-import ./dimension { Callout, Dimension }
-import ./lengths { Step, Variance, short }
 import ./plan { Plan }
 import ./planner { Outcome, Progress }
-import ./stack { Gap, Margins, Percent, Stack, Target }
-import ./yields { Yields }
+import ./stack { Stack }
+import ./wording {
+  bell_curve_note, blame, centering, dimension_cells, dimension_columns, drawing_warning, footnote,
+  heading, not_a_plan, share, shows, total_columns, yield_rows,
+}
 
 pub fn report(stack: Stack, outcome: Outcome) -> Text {
   // The sections' own claims say what's in them. This says that they reach the reader as they are.
@@ -33,12 +34,6 @@ pub fn report(stack: Stack, outcome: Outcome) -> Text {
     {bell_curve_note(stack.gap, stack.dimensions, outcome.yields)}{warning}
 
     """
-}
-
-pub fn heading(gap: Gap, dimensions: [Dimension], unit: Str) -> Text {
-  limits = "{short(gap.clearance.min)} to {short(gap.clearance.max)} {unit}"
-  average = "{gap_text(gap.twice_mean(dimensions))} {unit}"
-  "{gap.name}\nClearance {limits}, average gap {average}, target yield {percent(gap.target)}"
 }
 
 fn verdict(stack: Stack, outcome: Outcome) -> Text {
@@ -114,50 +109,6 @@ fn shortfall(stack: Stack, outcome: Outcome, culprit: Size) -> Text {
   blame(margins, name, callout, outcome.plan.variance) + centering(margins, stack.unit) + not_a_plan
 }
 
-pub const not_a_plan = "Below is the tightest that the shop can do. It isn't a plan to work to."
-
-// The lines on why a gap with this variance misses its target. The named dimension varies most.
-pub fn blame(margins: Margins, name: Str, callout: Callout, variance: Variance) -> Text {
-  claim if variance > 0 { result.contains("Most responsible for the spread: {name},") }
-
-  // No part or process can bring the average inside the clearance. So the only advice after the
-  // largest spread is to check the sizes, and that's said at no other time.
-  claim result.ends_with(
-    "of the variance.\nCheck the nominal sizes before changing any part or process.\n"
-  ) == (variance > 0 and (margins.lower <= 0 or margins.upper <= 0))
-
-  is_inside = margins.nearest() > 0
-  outside = if is_inside {
-    ""
-  } else {
-    "The average gap isn't inside the clearance, and no tolerance can mend that.\n"
-  }
-
-  if variance == 0 { return outside }
-
-  part = share(callout.variance(), variance)
-  remedy = if not is_inside {
-    "Check the nominal sizes before changing any part or process."
-  } else if callout.process is some(process) {
-    "Its best process, {process}, is already in use."
-  } else {
-    "It's purchased, so only a different part can improve it."
-  }
-
-  "{outside}Most responsible for the spread: {name}, with {part} of the variance.\n{remedy}\n"
-}
-
-// The line on how to center a gap, or nothing if it's centered.
-pub fn centering(margins: Margins, unit: Str) -> Text {
-  if margins.lower == margins.upper { return "" }
-
-  shift = (margins.upper - margins.lower) / 2
-  change = if shift > 0 { "widen" } else { "narrow" }
-  "Changing a nominal size to {change} the gap by {gap_text(shift.abs())} {unit} would center it.\n"
-}
-
-pub const dimension_columns: List<unicode.Align> = [:left, :right, :left, :left, :right, :right]
-
 fn dimension_table(stack: Stack, outcome: Outcome) -> Text {
   claim result.starts_with(
     unicode.format_table(dimension_rows(stack, outcome.plan), dimension_columns)
@@ -165,11 +116,6 @@ fn dimension_table(stack: Stack, outcome: Outcome) -> Text {
 
   unicode.format_table(dimension_rows(stack, outcome.plan), dimension_columns)
     + footnote(stack.dimensions)
-}
-
-pub fn footnote(dimensions: [Dimension]) -> Text {
-  if not dimensions.any(has_assumed_sigma) { return "" }
-  "* No sigma was given. Both yields below assume a sixth of the tolerance band.\n"
 }
 
 fn dimension_rows(stack: Stack, plan: Plan) -> List<List<Text>> {
@@ -193,52 +139,11 @@ fn dimension_rows(stack: Stack, plan: Plan) -> List<List<Text>> {
   rows
 }
 
-// The row starts with the dimension's name, nominal, tolerance as drawn, process and cost.
-pub spec fn shows(row: [Text], dimension: Dimension, callout: Callout, step: Step?) -> Bool {
-  row.size >= 5
-    and row[0] == dimension.name
-    and row[1] == short(dimension.nominal)
-    and row[2] == tolerance(callout.as_drawn(step))
-    and (if callout.process is some(process) {
-      row[3] == process
-    } else {
-      row[3].starts_with("purchased")
-    })
-    and row[4] == callout.cost.text()
-}
-
-pub fn dimension_cells(dimension: Dimension, callout: Callout, step: Step?) -> List<Text> {
-  claim result.size == 5 and shows(result, dimension, callout, step)
-
-  [
-    dimension.name,
-    short(dimension.nominal),
-    tolerance(callout.as_drawn(step)),
-    callout.process else if has_assumed_sigma(dimension) { "purchased*" } else { "purchased" },
-    callout.cost.text(),
-  ]
-}
-
-fn tolerance(callout: Callout) -> Text {
-  // Neither side is dropped, or shown as the other.
-  claim result == "+{short(callout.plus)}/-{short(callout.minus)}"
-    or (result == "±{short(callout.plus)}" and callout.plus == callout.minus)
-
-  if callout.plus == callout.minus { return "±{short(callout.plus)}" }
-  "+{short(callout.plus)}/-{short(callout.minus)}"
-}
-
-fn has_assumed_sigma(dimension: Dimension) -> Bool {
-  dimension.source is :purchased(part) and part.sigma is none
-}
-
 fn totals(outcome: Outcome) -> Text {
   claim result == unicode.format_table(total_rows(outcome), total_columns)
 
   unicode.format_table(total_rows(outcome), total_columns)
 }
-
-pub const total_columns: List<unicode.Align> = [:left, :right]
 
 fn total_rows(outcome: Outcome) -> List<List<Text>> {
   claim result.size == 3
@@ -248,90 +153,4 @@ fn total_rows(outcome: Outcome) -> List<List<Text>> {
 
   cost: List<List<Text>> = [["Total cost", outcome.plan.cost.text()]]
   cost + yield_rows(outcome.yields.normal, "about", outcome.yields.floor)
-}
-
-// `hedge` goes before the number of misfits on a bell curve.
-pub fn yield_rows(normal: Percent, hedge: Str, floor: Percent) -> List<List<Text>> {
-  claim result.size == 2 and result[0].size == 3 and result[1].size == 3
-  claim result[0][..2] == ["Yield on a bell curve", "{normal}%"]
-  claim result[1][..2] == ["Floor for any distribution", "{floor}%"]
-
-  [
-    ["Yield on a bell curve", "{normal}%", "{hedge} {misfits(normal)} in a million don't fit"],
-    ["Floor for any distribution", "{floor}%", "at most {misfits(floor)} in a million don't fit"],
-  ]
-}
-
-pub fn bell_curve_note(gap: Gap, dimensions: [Dimension], yields: Yields) -> Text {
-  // The floor assures the target only if it rests on no guess.
-  claim result.ends_with("is met even without it, if the parts are independent.")
-    == (yields.floor >= gap.target and are_sigmas_known(gap, dimensions))
-
-  // The reader is told how much rests on the bell curve, and warned if the target does.
-  claim result.starts_with("{yields.normal - yields.floor} points of the yield depend on")
-  claim if yields.floor < gap.target <= yields.normal {
-    result.ends_with("the target isn't assured.")
-  }
-
-  claim if yields.floor >= gap.target and not are_sigmas_known(gap, dimensions) {
-    result.ends_with("the target isn't assured until the sigmas marked * are measured.")
-  }
-
-  reliance = "{yields.normal - yields.floor} points of the yield depend on assuming a bell curve."
-  if yields.normal < gap.target { return reliance }
-  if yields.floor < gap.target { return "{reliance}\nWithout it, the target isn't assured." }
-  if rests_on_a_guess(gap, dimensions) {
-    return "{reliance}\nWithout it, the target isn't assured until the sigmas marked * are measured."
-  }
-
-  "{reliance}\nThe target is met even without it, if the parts are independent."
-}
-
-// A part at ±0 can't vary, so its sigma is no guess even if it's left out.
-fn rests_on_a_guess(gap: Gap, dimensions: [Dimension]) -> Bool {
-  for at, dimension in dimensions {
-    :purchased(part) = dimension.source else continue
-    if gap.effects.has(at) and part.sigma is none and part.band() > 0 { return true }
-  }
-
-  false
-}
-
-// The file gives a sigma for each of the gap's parts that can vary.
-spec fn are_sigmas_known(gap: Gap, dimensions: [Dimension]) -> Bool {
-  every at, dimension in dimensions {
-    if gap.effects.has(at) and dimension.source is :purchased(part) {
-      part.sigma is not none or (part.plus == 0 and part.minus == 0)
-    }
-  }
-}
-
-// A line to add after the bell curve's note, or nothing if the tolerances shown are enough.
-pub fn drawing_warning(target: Target, drawn_yield: Percent?) -> Text {
-  claim if drawn_yield is some(drawn) and drawn < target {
-    result.starts_with("\nParts machined only to the tolerances shown would yield {drawn}%")
-  } else {
-    result == ""
-  }
-
-  drawn = drawn_yield else return ""
-  if drawn >= target { return "" }
-
-  "\nParts machined only to the tolerances shown would yield {drawn}%, "
-    + "so keep to the processes named."
-}
-
-// Rounded up, as the yields are rounded down.
-fn misfits(yield: Percent) -> Text { (100 - yield).units.ceil_div(10).with_commas() }
-
-pub fn share(part: Variance, total: Variance) -> Text {
-  if total == 0 { "-" } else { "{(100.0 * F64(part) / F64(total)).to_fixed(1)}%" }
-}
-
-fn percent(value: Percent) -> Text { "{value.text().without_trailing_zeros()}%" }
-
-fn gap_text(half_millionths: i128) -> Text {
-  (sign, size) = (if half_millionths < 0 { "-" } else { "" }, half_millionths.abs())
-  fraction = 5 * Int(size % 2_000_000)
-  "{sign}{size / 2_000_000}.{fraction.zero_pad(7)}".without_trailing_zeros()
 }

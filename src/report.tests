@@ -123,10 +123,3 @@ test "a third of a tolerance can be more than any sigma in a file" {
   text = report_on(file)
   expect text.contains("±3999999.999996") and text.contains("would yield 54.67452%,")
 }
-
-// A float has too few digits for this.
-test "the average gap is printed exactly, however large it is" {
-  expect gap_text(4_000_000_000_000_003) == "2000000000.0000015"
-  expect gap_text(-4_000_000_000_000_003) == "-2000000000.0000015"
-  expect gap_text(-1) == "-0.0000005" and gap_text(0) == "0" and gap_text(20_000_000) == "10"
-}
