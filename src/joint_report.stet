@@ -15,26 +15,22 @@ pub fn report(assembly: Assembly, outcome: Outcome) -> Text {
     == assembly.name
       + "\n\n"
       + verdict(outcome.verdict)
-      + "\n\n"
+      + "\n"
       + dimension_table(assembly, outcome.plan)
       + "\nTotal cost  {outcome.plan.cost}\n\n"
-      + gap_sections(assembly, outcome).join("\n\n")
-      + "\n\nAll gaps at once, at worst\n"
+      + gap_sections(assembly, outcome).join("\n")
+      + "\nAll gaps at once, at worst\n"
       + unicode.format_table(overall_rows(outcome.gaps), total_columns)
 
-  """
-    {assembly.name}
-
-    {verdict(outcome.verdict)}
-
-    {dimension_table(assembly, outcome.plan)}
-    Total cost  {outcome.plan.cost}
-
-    {gap_sections(assembly, outcome).join("\n\n")}
-
-    All gaps at once, at worst
-    {unicode.format_table(overall_rows(outcome.gaps), total_columns)}
-    """
+  [
+    "{assembly.name}\n",
+    verdict(outcome.verdict),
+    dimension_table(assembly, outcome.plan),
+    "Total cost  {outcome.plan.cost}\n",
+    gap_sections(assembly, outcome).join("\n"),
+    "All gaps at once, at worst\n"
+      + unicode.format_table(overall_rows(outcome.gaps), total_columns),
+  ].join("\n")
 }
 
 fn verdict(kind: Verdict) -> Text {
@@ -50,27 +46,19 @@ fn verdict(kind: Verdict) -> Text {
 
   // A table that misses a target is never left to pass for a plan.
   claim if kind is :out_of_reach | :too_close_to_call {
-    result.ends_with("It isn't a plan to work to.")
+    result.ends_with("It isn't a plan to work to.\n")
   }
 
   match kind {
-    :cheapest => "This plan meets every target, and is proved to be the cheapest that does."
-    :not_proved_cheapest => """
-      This plan meets every target, but a cheaper one may exist.
-      The exhaustive search stopped at its --proof-limit.
-      """
-    :close_rival => """
-      This plan meets every target, but a cheaper one may exist.
-      One that costs less is within a billionth of a point of a target, which is too close to call.
-      """
-    :out_of_reach => """
-      THE TARGET IS OUT OF REACH with these processes and parts.
-      {not_a_plan}
-      """
-    :too_close_to_call => """
-      THE TARGET IS TOO CLOSE TO CALL. The best yield is within a billionth of a point of it.
-      {not_a_plan}
-      """
+    :cheapest => "This plan meets every target, and is proved to be the cheapest that does.\n"
+    :not_proved_cheapest => "This plan meets every target, but a cheaper one may exist.\n"
+      + "The exhaustive search stopped at its --proof-limit.\n"
+    :close_rival => "This plan meets every target, but a cheaper one may exist.\n"
+      + "One that costs less is within a billionth of a point of a target, which is too close to call.\n"
+    :out_of_reach => "THE TARGET IS OUT OF REACH with these processes and parts.\n{not_a_plan}"
+    :too_close_to_call =>
+      "THE TARGET IS TOO CLOSE TO CALL. The best yield is within a billionth of a point of it.\n"
+        + not_a_plan
   }
 }
 
@@ -112,12 +100,12 @@ fn gap_section(assembly: Assembly, outcome: Outcome, g: Int) -> Text {
   claim result.ends_with(gap_yields(assembly.gaps[g], assembly.dimensions, outcome.gaps[g]))
 
   (gap, own) = (assembly.gaps[g], outcome.gaps[g])
-  """
-    Gap {g + 1} of {assembly.gaps.size}: {wording.heading(gap, assembly.dimensions, assembly.unit)}
-
-    {shortfall(assembly, gap, outcome.plan, own)}{effect_table(assembly, gap, outcome.plan, own)}
-    {gap_yields(gap, assembly.dimensions, own)}
-    """
+  title = "Gap {g + 1} of {assembly.gaps.size}: "
+  var paragraphs: List<Text> = [title + wording.heading(gap, assembly.dimensions, assembly.unit)]
+  if own.standing is not :met { paragraphs.push(shortfall(assembly, gap, outcome.plan, own)) }
+  paragraphs.push(effect_table(assembly, gap, outcome.plan, own))
+  paragraphs.push(gap_yields(gap, assembly.dimensions, own))
+  paragraphs.join("\n")
 }
 
 // The paragraph on a gap that misses its target, or nothing if it meets it.
@@ -150,7 +138,7 @@ fn shortfall(assembly: Assembly, gap: Gap, plan: Plan, own: GapOutcome) -> Text 
     wording.blame(margins, assembly.dimensions[culprit].name, plan.callouts[culprit], own.variance)
   centering = wording.centering(margins, assembly.unit)
   resizable = if centering.is_empty() { "" } else { free_to_resize(assembly, gap) }
-  "{headline}\n{blame}{centering}{resizable}\n"
+  "{headline}\n{blame}{centering}{resizable}"
 }
 
 fn free_to_resize(assembly: Assembly, gap: Gap) -> Text {

@@ -12,28 +12,24 @@ pub fn report(stack: Stack, outcome: Outcome) -> Text {
   // The sections' own claims say what's in them. This says that they reach the reader as they are.
   claim result
     == heading(stack.gap, stack.dimensions, stack.unit)
-      + "\n\n"
+      + "\n"
       + verdict(stack, outcome)
-      + "\n\n"
+      + "\n"
       + dimension_table(stack, outcome)
       + "\n"
       + totals(outcome)
       + "\n"
       + bell_curve_note(stack.gap, stack.dimensions, outcome.yields)
       + drawing_warning(stack.gap.target, outcome.drawn_yield)
-      + "\n"
 
-  warning = drawing_warning(stack.gap.target, outcome.drawn_yield)
-  """
-    {heading(stack.gap, stack.dimensions, stack.unit)}
-
-    {verdict(stack, outcome)}
-
-    {dimension_table(stack, outcome)}
-    {totals(outcome)}
-    {bell_curve_note(stack.gap, stack.dimensions, outcome.yields)}{warning}
-
-    """
+  [
+    heading(stack.gap, stack.dimensions, stack.unit),
+    verdict(stack, outcome),
+    dimension_table(stack, outcome),
+    totals(outcome),
+    bell_curve_note(stack.gap, stack.dimensions, outcome.yields)
+      + drawing_warning(stack.gap.target, outcome.drawn_yield),
+  ].join("\n")
 }
 
 fn verdict(stack: Stack, outcome: Outcome) -> Text {
@@ -60,27 +56,21 @@ fn verdict(stack: Stack, outcome: Outcome) -> Text {
 
   // A table that misses the target is never left to pass for a plan.
   claim if outcome.finding is :out_of_reach(_) | :too_close_to_call(_) {
-    result.ends_with("It isn't a plan to work to.")
+    result.ends_with("It isn't a plan to work to.\n")
   }
 
   match outcome.finding {
-    :cheapest(progress) => """
-      This plan meets the target, and is proved to be the cheapest that does.
-      {costs_so_far(progress)}, and an exhaustive search {outcome.plan.cost}.
-      """
+    :cheapest(progress) =>
+      "This plan meets the target, and is proved to be the cheapest that does.\n"
+        + "{costs_so_far(progress)}, and an exhaustive search {outcome.plan.cost}.\n"
     :not_proved_cheapest(progress) => unproved(progress)
-    :close_rival => """
-      This plan meets the target, but a cheaper one may exist.
-      One that costs less is within a billionth of a point of the target, which is too close to call.
-      """
-    :out_of_reach(culprit) => """
-      THE TARGET IS OUT OF REACH with these processes and parts.
-      {shortfall(stack, outcome, culprit)}
-      """
-    :too_close_to_call(culprit) => """
-      THE TARGET IS TOO CLOSE TO CALL. The best yield is within a billionth of a point of it.
-      {shortfall(stack, outcome, culprit)}
-      """
+    :close_rival => "This plan meets the target, but a cheaper one may exist.\n"
+      + "One that costs less is within a billionth of a point of the target, which is too close to call.\n"
+    :out_of_reach(culprit) => "THE TARGET IS OUT OF REACH with these processes and parts.\n"
+      + shortfall(stack, outcome, culprit)
+    :too_close_to_call(culprit) =>
+      "THE TARGET IS TOO CLOSE TO CALL. The best yield is within a billionth of a point of it.\n"
+        + shortfall(stack, outcome, culprit)
   }
 }
 
@@ -88,10 +78,8 @@ fn unproved(progress: Progress) -> Text {
   claim result.starts_with("This plan meets the target, but a cheaper one may exist.")
   claim not result.contains("cheapest")
 
-  """
-    This plan meets the target, but a cheaper one may exist.
-    {costs_so_far(progress)}. The exhaustive search stopped at its --proof-limit.
-    """
+  "This plan meets the target, but a cheaper one may exist.\n"
+    + "{costs_so_far(progress)}. The exhaustive search stopped at its --proof-limit.\n"
 }
 
 fn costs_so_far(progress: Progress) -> Text {
@@ -102,7 +90,7 @@ fn costs_so_far(progress: Progress) -> Text {
 }
 
 fn shortfall(stack: Stack, outcome: Outcome, culprit: Size) -> Text {
-  claim result.ends_with("It isn't a plan to work to.")
+  claim result.ends_with("It isn't a plan to work to.\n")
 
   (name, callout) = (stack.dimensions[culprit].name, outcome.plan.callouts[culprit])
   margins = stack.margins()

@@ -1,4 +1,5 @@
-// The pieces that both reports are made of.
+// The pieces that both reports are made of. Here and in the reports, a piece is whole lines that
+// each end with a newline, or else is empty. So joining pieces with "\n" leaves a blank line.
 import unicode
 import ./dimension { Callout, Dimension }
 import ./lengths { Step, Variance, short }
@@ -8,10 +9,10 @@ import ./yields { Yields }
 pub fn heading(gap: Gap, dimensions: [Dimension], unit: Str) -> Text {
   limits = "{short(gap.clearance.min)} to {short(gap.clearance.max)} {unit}"
   average = "{exact_length(gap.twice_mean(dimensions))} {unit}"
-  "{gap.name}\nClearance {limits}, average gap {average}, target yield {percent(gap.target)}"
+  "{gap.name}\nClearance {limits}, average gap {average}, target yield {percent(gap.target)}\n"
 }
 
-pub const not_a_plan = "Below is the tightest that the shop can do. It isn't a plan to work to."
+pub const not_a_plan = "Below is the tightest that the shop can do. It isn't a plan to work to.\n"
 
 // The lines on why a gap with this variance misses its target. The named dimension varies most.
 pub fn blame(margins: Margins, name: Str, callout: Callout, variance: Variance) -> Text {
@@ -115,27 +116,28 @@ pub fn yield_rows(normal: Percent, hedge: Str, floor: Percent) -> List<List<Text
 
 pub fn bell_curve_note(gap: Gap, dimensions: [Dimension], yields: Yields) -> Text {
   // The floor assures the target only if it rests on no guess.
-  claim result.ends_with("is met even without it, if the parts are independent.")
+  claim result.ends_with("is met even without it, if the parts are independent.\n")
     == (yields.floor >= gap.target and are_sigmas_known(gap, dimensions))
 
   // The reader is told how much rests on the bell curve, and warned if the target does.
   claim result.starts_with("{yields.normal - yields.floor} points of the yield depend on")
+  claim result.ends_with("\n")
   claim if yields.floor < gap.target <= yields.normal {
-    result.ends_with("the target isn't assured.")
+    result.ends_with("the target isn't assured.\n")
   }
 
   claim if yields.floor >= gap.target and not are_sigmas_known(gap, dimensions) {
-    result.ends_with("the target isn't assured until the sigmas marked * are measured.")
+    result.ends_with("the target isn't assured until the sigmas marked * are measured.\n")
   }
 
-  reliance = "{yields.normal - yields.floor} points of the yield depend on assuming a bell curve."
+  reliance = "{yields.normal - yields.floor} points of the yield depend on assuming a bell curve.\n"
   if yields.normal < gap.target { return reliance }
-  if yields.floor < gap.target { return "{reliance}\nWithout it, the target isn't assured." }
+  if yields.floor < gap.target { return "{reliance}Without it, the target isn't assured.\n" }
   if rests_on_a_guess(gap, dimensions) {
-    return "{reliance}\nWithout it, the target isn't assured until the sigmas marked * are measured."
+    return "{reliance}Without it, the target isn't assured until the sigmas marked * are measured.\n"
   }
 
-  "{reliance}\nThe target is met even without it, if the parts are independent."
+  "{reliance}The target is met even without it, if the parts are independent.\n"
 }
 
 // A part at ±0 can't vary, so its sigma is no guess even if it's left out.
@@ -160,7 +162,7 @@ spec fn are_sigmas_known(gap: Gap, dimensions: [Dimension]) -> Bool {
 // A line to add after the bell curve's note, or nothing if the tolerances shown are enough.
 pub fn drawing_warning(target: Target, drawn_yield: Percent?) -> Text {
   claim if drawn_yield is some(drawn) and drawn < target {
-    result.starts_with("\nParts machined only to the tolerances shown would yield {drawn}%")
+    result.starts_with("Parts machined only to the tolerances shown would yield {drawn}%")
   } else {
     result == ""
   }
@@ -168,8 +170,8 @@ pub fn drawing_warning(target: Target, drawn_yield: Percent?) -> Text {
   drawn = drawn_yield else return ""
   if drawn >= target { return "" }
 
-  "\nParts machined only to the tolerances shown would yield {drawn}%, "
-    + "so keep to the processes named."
+  "Parts machined only to the tolerances shown would yield {drawn}%, "
+    + "so keep to the processes named.\n"
 }
 
 // Rounded up, as the yields are rounded down.
