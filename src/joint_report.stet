@@ -6,26 +6,28 @@ import ./joint_planner { Outcome }
 import ./plan { Plan }
 import ./stack { Assembly, Gap }
 import ./verdict { Verdict }
-import ./wording { not_a_plan, shows, total_columns, yield_rows }
+import ./wording { closing_lines, dimension_rows, dimension_table, total_columns, yield_rows }
 import ./yields
 
 pub fn report(assembly: Assembly, outcome: Outcome) -> Text {
   // The sections' own claims say what's in them. This says that they reach the reader as they are.
+  spec table_rows = dimension_rows(assembly.dimensions, outcome.plan, assembly.drawing_step)
   claim result
     == assembly.name
       + "\n\n"
       + verdict(outcome.verdict)
       + "\n"
-      + dimension_table(assembly, outcome.plan)
+      + dimension_table(table_rows, assembly.dimensions)
       + "\nTotal cost  {outcome.plan.cost}\n\n"
       + gap_sections(assembly, outcome).join("\n")
       + "\nAll gaps at once, at worst\n"
       + unicode.format_table(overall_rows(outcome.gaps), total_columns)
 
+  rows = dimension_rows(assembly.dimensions, outcome.plan, assembly.drawing_step)
   [
     "{assembly.name}\n",
     verdict(outcome.verdict),
-    dimension_table(assembly, outcome.plan),
+    dimension_table(rows, assembly.dimensions),
     "Total cost  {outcome.plan.cost}\n",
     gap_sections(assembly, outcome).join("\n"),
     "All gaps at once, at worst\n"
@@ -49,42 +51,12 @@ fn verdict(kind: Verdict) -> Text {
     result.ends_with("It isn't a plan to work to.\n")
   }
 
-  match kind {
-    :cheapest => "This plan meets every target, and is proved to be the cheapest that does.\n"
-    :not_proved_cheapest => "This plan meets every target, but a cheaper one may exist.\n"
-      + "The exhaustive search stopped at its --proof-limit.\n"
-    :close_rival => "This plan meets every target, but a cheaper one may exist.\n"
-      + "One that costs less is within a billionth of a point of a target, which is too close to call.\n"
-    :out_of_reach => "THE TARGET IS OUT OF REACH with these processes and parts.\n{not_a_plan}"
-    :too_close_to_call =>
-      "THE TARGET IS TOO CLOSE TO CALL. The best yield is within a billionth of a point of it.\n"
-        + not_a_plan
+  wording.headline(kind, :several) + match kind {
+    :cheapest => ""
+    :not_proved_cheapest => wording.search_stopped
+    :close_rival => wording.close_rival(:several)
+    :out_of_reach | :too_close_to_call => wording.not_a_plan
   }
-}
-
-fn dimension_table(assembly: Assembly, plan: Plan) -> Text {
-  claim result.starts_with(
-    unicode.format_table(dimension_rows(assembly, plan), wording.dimension_columns)
-  )
-
-  unicode.format_table(dimension_rows(assembly, plan), wording.dimension_columns)
-    + wording.footnote(assembly.dimensions)
-}
-
-fn dimension_rows(assembly: Assembly, plan: Plan) -> List<List<Text>> {
-  // Each dimension has one row, which shows its own callout, under the right headings.
-  claim result.size == 1 + assembly.dimensions.size
-  claim result[0] == ["Dimension", "Nominal", "Tolerance", "Process", "Cost"]
-  claim every i, dimension in assembly.dimensions {
-    shows(result[1 + i], dimension, plan.callouts[i], assembly.drawing_step)
-  }
-
-  var rows: List<List<Text>> = [["Dimension", "Nominal", "Tolerance", "Process", "Cost"]]
-  for i, dimension in assembly.dimensions {
-    rows.push(wording.dimension_cells(dimension, plan.callouts[i], assembly.drawing_step))
-  }
-
-  rows
 }
 
 fn gap_sections(assembly: Assembly, outcome: Outcome) -> List<Text> {
@@ -134,11 +106,11 @@ fn shortfall(assembly: Assembly, gap: Gap, plan: Plan, own: GapOutcome) -> Text 
   }
 
   margins = gap.margins(assembly.dimensions)
-  blame =
-    wording.blame(margins, assembly.dimensions[culprit].name, plan.callouts[culprit], own.variance)
+  (name, callout) = (assembly.dimensions[culprit].name, plan.callouts[culprit])
+  diagnosis = wording.diagnosis(margins, name, callout, own.variance)
   centering = wording.centering(margins, assembly.unit)
   resizable = if centering.is_empty() { "" } else { free_to_resize(assembly, gap) }
-  "{headline}\n{blame}{centering}{resizable}"
+  "{headline}\n{diagnosis}{centering}{resizable}"
 }
 
 fn free_to_resize(assembly: Assembly, gap: Gap) -> Text {
@@ -170,13 +142,12 @@ fn gap_yields(gap: Gap, dimensions: [Dimension], own: GapOutcome) -> Text {
   claim result
     == unicode.format_table(yield_rows(own.yields.normal, "about", own.yields.floor), total_columns)
       + "\n"
-      + wording.bell_curve_note(gap, dimensions, own.yields)
-      + wording.drawing_warning(gap.target, own.drawn_yield)
+      + closing_lines(gap, dimensions, own.yields, own.drawn_yield)
 
   rows = yield_rows(own.yields.normal, "about", own.yields.floor)
-  note = wording.bell_curve_note(gap, dimensions, own.yields)
-  warning = wording.drawing_warning(gap.target, own.drawn_yield)
-  "{unicode.format_table(rows, total_columns)}\n{note}{warning}"
+  unicode.format_table(rows, total_columns)
+    + "\n"
+    + closing_lines(gap, dimensions, own.yields, own.drawn_yield)
 }
 
 fn overall_rows(gaps: [GapOutcome]) -> List<List<Text>> {

@@ -3,10 +3,7 @@ import unicode
 import ./plan { Plan }
 import ./planner { Outcome, Progress }
 import ./stack { Stack }
-import ./wording {
-  bell_curve_note, blame, centering, dimension_cells, dimension_columns, drawing_warning, footnote,
-  heading, not_a_plan, share, shows, total_columns, yield_rows,
-}
+import ./wording { closing_lines, dimension_table, heading, shows, total_columns, yield_rows }
 
 pub fn report(stack: Stack, outcome: Outcome) -> Text {
   // The sections' own claims say what's in them. This says that they reach the reader as they are.
@@ -15,20 +12,18 @@ pub fn report(stack: Stack, outcome: Outcome) -> Text {
       + "\n"
       + verdict(stack, outcome)
       + "\n"
-      + dimension_table(stack, outcome)
+      + dimension_table(rows_with_shares(stack, outcome.plan), stack.dimensions)
       + "\n"
       + totals(outcome)
       + "\n"
-      + bell_curve_note(stack.gap, stack.dimensions, outcome.yields)
-      + drawing_warning(stack.gap.target, outcome.drawn_yield)
+      + closing_lines(stack.gap, stack.dimensions, outcome.yields, outcome.drawn_yield)
 
   [
     heading(stack.gap, stack.dimensions, stack.unit),
     verdict(stack, outcome),
-    dimension_table(stack, outcome),
+    dimension_table(rows_with_shares(stack, outcome.plan), stack.dimensions),
     totals(outcome),
-    bell_curve_note(stack.gap, stack.dimensions, outcome.yields)
-      + drawing_warning(stack.gap.target, outcome.drawn_yield),
+    closing_lines(stack.gap, stack.dimensions, outcome.yields, outcome.drawn_yield),
   ].join("\n")
 }
 
@@ -59,27 +54,13 @@ fn verdict(stack: Stack, outcome: Outcome) -> Text {
     result.ends_with("It isn't a plan to work to.\n")
   }
 
-  match outcome.finding {
+  wording.headline(outcome.finding.verdict(), :single) + match outcome.finding {
     :cheapest(progress) =>
-      "This plan meets the target, and is proved to be the cheapest that does.\n"
-        + "{costs_so_far(progress)}, and an exhaustive search {outcome.plan.cost}.\n"
-    :not_proved_cheapest(progress) => unproved(progress)
-    :close_rival => "This plan meets the target, but a cheaper one may exist.\n"
-      + "One that costs less is within a billionth of a point of the target, which is too close to call.\n"
-    :out_of_reach(culprit) => "THE TARGET IS OUT OF REACH with these processes and parts.\n"
-      + shortfall(stack, outcome, culprit)
-    :too_close_to_call(culprit) =>
-      "THE TARGET IS TOO CLOSE TO CALL. The best yield is within a billionth of a point of it.\n"
-        + shortfall(stack, outcome, culprit)
+      "{costs_so_far(progress)}, and an exhaustive search {outcome.plan.cost}.\n"
+    :not_proved_cheapest(progress) => "{costs_so_far(progress)}. {wording.search_stopped}"
+    :close_rival => wording.close_rival(:single)
+    :out_of_reach(culprit) | :too_close_to_call(culprit) => shortfall(stack, outcome, culprit)
   }
-}
-
-fn unproved(progress: Progress) -> Text {
-  claim result.starts_with("This plan meets the target, but a cheaper one may exist.")
-  claim not result.contains("cheapest")
-
-  "This plan meets the target, but a cheaper one may exist.\n"
-    + "{costs_so_far(progress)}. The exhaustive search stopped at its --proof-limit.\n"
 }
 
 fn costs_so_far(progress: Progress) -> Text {
@@ -94,19 +75,12 @@ fn shortfall(stack: Stack, outcome: Outcome, culprit: Size) -> Text {
 
   (name, callout) = (stack.dimensions[culprit].name, outcome.plan.callouts[culprit])
   margins = stack.margins()
-  blame(margins, name, callout, outcome.plan.variance) + centering(margins, stack.unit) + not_a_plan
+  wording.diagnosis(margins, name, callout, outcome.plan.variance)
+    + wording.centering(margins, stack.unit)
+    + wording.not_a_plan
 }
 
-fn dimension_table(stack: Stack, outcome: Outcome) -> Text {
-  claim result.starts_with(
-    unicode.format_table(dimension_rows(stack, outcome.plan), dimension_columns)
-  )
-
-  unicode.format_table(dimension_rows(stack, outcome.plan), dimension_columns)
-    + footnote(stack.dimensions)
-}
-
-fn dimension_rows(stack: Stack, plan: Plan) -> List<List<Text>> {
+fn rows_with_shares(stack: Stack, plan: Plan) -> List<List<Text>> {
   // Each dimension has one row, which shows its own callout, under the right headings.
   claim result.size == 1 + stack.dimensions.size
   claim result[0] == ["Dimension", "Nominal", "Tolerance", "Process", "Cost", "Variance"]
@@ -115,13 +89,10 @@ fn dimension_rows(stack: Stack, plan: Plan) -> List<List<Text>> {
       and shows(result[1 + i], dimension, plan.callouts[i], stack.drawing_step)
   }
 
-  var rows: List<List<Text>> = [
-    ["Dimension", "Nominal", "Tolerance", "Process", "Cost", "Variance"],
-  ]
-  for i, dimension in stack.dimensions {
-    callout = plan.callouts[i]
-    cells = dimension_cells(dimension, callout, stack.drawing_step)
-    rows.push(cells + [share(callout.variance(), plan.variance)])
+  var rows = wording.dimension_rows(stack.dimensions, plan, stack.drawing_step)
+  rows[0].push("Variance")
+  for i in 0..stack.dimensions.size {
+    rows[1 + i].push(wording.share(plan.callouts[i].variance(), plan.variance))
   }
 
   rows

@@ -3,7 +3,9 @@
 import unicode
 import ./dimension { Callout, Dimension }
 import ./lengths { Step, Variance, short }
+import ./plan { Plan }
 import ./stack { Gap, Margins, Percent, Target }
+import ./verdict { Verdict }
 import ./yields { Yields }
 
 pub fn heading(gap: Gap, dimensions: [Dimension], unit: Str) -> Text {
@@ -12,10 +14,33 @@ pub fn heading(gap: Gap, dimensions: [Dimension], unit: Str) -> Text {
   "{gap.name}\nClearance {limits}, average gap {average}, target yield {percent(gap.target)}\n"
 }
 
+// How a report speaks of its targets. One on a file with gaps takes it that there are several.
+pub table Targets | all_of: Str    | one_of: Str {
+  single          | "the target"   | "the target"
+  several         | "every target" | "a target"
+}
+
+pub fn headline(verdict: Verdict, targets: Targets) -> Text {
+  match verdict {
+    :cheapest => "This plan meets {targets.all_of}, and is proved to be the cheapest that does.\n"
+    :not_proved_cheapest | :close_rival =>
+      "This plan meets {targets.all_of}, but a cheaper one may exist.\n"
+    :out_of_reach => "THE TARGET IS OUT OF REACH with these processes and parts.\n"
+    :too_close_to_call =>
+      "THE TARGET IS TOO CLOSE TO CALL. The best yield is within a billionth of a point of it.\n"
+  }
+}
+
+pub fn close_rival(targets: Targets) -> Text {
+  "One that costs less is within a billionth of a point of {targets.one_of}, "
+    + "which is too close to call.\n"
+}
+
+pub const search_stopped = "The exhaustive search stopped at its --proof-limit.\n"
 pub const not_a_plan = "Below is the tightest that the shop can do. It isn't a plan to work to.\n"
 
-// The lines on why a gap with this variance misses its target. The named dimension varies most.
-pub fn blame(margins: Margins, name: Str, callout: Callout, variance: Variance) -> Text {
+// Why a gap with this variance misses its target, and what to do. The named dimension varies most.
+pub fn diagnosis(margins: Margins, name: Str, callout: Callout, variance: Variance) -> Text {
   claim if variance > 0 { result.contains("Most responsible for the spread: {name},") }
 
   // No part or process can bring the average inside the clearance. So the only advice after the
@@ -24,26 +49,32 @@ pub fn blame(margins: Margins, name: Str, callout: Callout, variance: Variance) 
     "of the variance.\nCheck the nominal sizes before changing any part or process.\n"
   ) == (variance > 0 and (margins.lower <= 0 or margins.upper <= 0))
 
-  is_inside = margins.nearest() > 0
-  outside = if is_inside {
-    ""
-  } else {
-    "The average gap isn't inside the clearance, and no tolerance can mend that.\n"
-  }
-
-  if variance == 0 { return outside }
-
-  part = share(callout.variance(), variance)
-  remedy = if not is_inside {
-    "Check the nominal sizes before changing any part or process."
-  } else if callout.process is some(process) {
-    "Its best process, {process}, is already in use."
-  } else {
-    "It's purchased, so only a different part can improve it."
-  }
-
-  "{outside}Most responsible for the spread: {name}, with {part} of the variance.\n{remedy}\n"
+  if variance == 0 { return outside_clearance(margins) }
+  outside_clearance(margins) + blame(name, callout, variance) + remedy(margins, callout)
 }
+
+fn outside_clearance(margins: Margins) -> Text {
+  if is_inside(margins) { return "" }
+  "The average gap isn't inside the clearance, and no tolerance can mend that.\n"
+}
+
+fn blame(name: Str, callout: Callout, variance: Variance) -> Text {
+  part = share(callout.variance(), variance)
+  "Most responsible for the spread: {name}, with {part} of the variance.\n"
+}
+
+fn remedy(margins: Margins, callout: Callout) -> Text {
+  if not is_inside(margins) {
+    return "Check the nominal sizes before changing any part or process.\n"
+  }
+
+  match callout.process {
+    some(process) => "Its best process, {process}, is already in use.\n"
+    none => "It's purchased, so only a different part can improve it.\n"
+  }
+}
+
+fn is_inside(margins: Margins) -> Bool { margins.nearest() > 0 }
 
 // The line on how to center a gap, or nothing if it's centered.
 pub fn centering(margins: Margins, unit: Str) -> Text {
@@ -54,11 +85,34 @@ pub fn centering(margins: Margins, unit: Str) -> Text {
   "Changing a nominal size to {change} the gap by {exact_length(shift.abs())} {unit} would center it.\n"
 }
 
-pub const dimension_columns: List<unicode.Align> = [:left, :right, :left, :left, :right, :right]
+const dimension_columns: List<unicode.Align> = [:left, :right, :left, :left, :right, :right]
 
-pub fn footnote(dimensions: [Dimension]) -> Text {
+// `rows` are those of `dimension_rows`, with or without a column for the shares of variance.
+pub fn dimension_table(rows: [List<Text>], dimensions: [Dimension]) -> Text {
+  claim result.starts_with(unicode.format_table(rows, dimension_columns))
+
+  unicode.format_table(rows, dimension_columns) + footnote(dimensions)
+}
+
+fn footnote(dimensions: [Dimension]) -> Text {
   if not dimensions.any(has_assumed_sigma) { return "" }
   "* No sigma was given. Both yields below assume a sixth of the tolerance band.\n"
+}
+
+pub fn dimension_rows(dimensions: [Dimension], plan: Plan, step: Step?) -> List<List<Text>> {
+  // Each dimension has one row, which shows its own callout, under the right headings.
+  claim result.size == 1 + dimensions.size
+  claim result[0] == ["Dimension", "Nominal", "Tolerance", "Process", "Cost"]
+  claim every i, dimension in dimensions {
+    result[1 + i].size == 5 and shows(result[1 + i], dimension, plan.callouts[i], step)
+  }
+
+  var rows: List<List<Text>> = [["Dimension", "Nominal", "Tolerance", "Process", "Cost"]]
+  for i, dimension in dimensions {
+    rows.push(dimension_cells(dimension, plan.callouts[i], step))
+  }
+
+  rows
 }
 
 // The row starts with the dimension's name, nominal, tolerance as drawn, process and cost.
@@ -75,7 +129,7 @@ pub spec fn shows(row: [Text], dimension: Dimension, callout: Callout, step: Ste
     and row[4] == callout.cost.text()
 }
 
-pub fn dimension_cells(dimension: Dimension, callout: Callout, step: Step?) -> List<Text> {
+fn dimension_cells(dimension: Dimension, callout: Callout, step: Step?) -> List<Text> {
   claim result.size == 5 and shows(result, dimension, callout, step)
 
   [
@@ -114,7 +168,20 @@ pub fn yield_rows(normal: Percent, hedge: Str, floor: Percent) -> List<List<Text
   ]
 }
 
-pub fn bell_curve_note(gap: Gap, dimensions: [Dimension], yields: Yields) -> Text {
+// What follows a gap's yields. `drawn_yield` is for parts made only to the tolerances shown.
+pub fn closing_lines(
+  gap: Gap,
+  dimensions: [Dimension],
+  yields: Yields,
+  drawn_yield: Percent?,
+) -> Text {
+  claim result
+    == bell_curve_note(gap, dimensions, yields) + drawing_warning(gap.target, drawn_yield)
+
+  bell_curve_note(gap, dimensions, yields) + drawing_warning(gap.target, drawn_yield)
+}
+
+fn bell_curve_note(gap: Gap, dimensions: [Dimension], yields: Yields) -> Text {
   // The floor assures the target only if it rests on no guess.
   claim result.ends_with("is met even without it, if the parts are independent.\n")
     == (yields.floor >= gap.target and are_sigmas_known(gap, dimensions))
@@ -159,8 +226,8 @@ spec fn are_sigmas_known(gap: Gap, dimensions: [Dimension]) -> Bool {
   }
 }
 
-// A line to add after the bell curve's note, or nothing if the tolerances shown are enough.
-pub fn drawing_warning(target: Target, drawn_yield: Percent?) -> Text {
+// This is empty if the tolerances shown are enough.
+fn drawing_warning(target: Target, drawn_yield: Percent?) -> Text {
   claim if drawn_yield is some(drawn) and drawn < target {
     result.starts_with("Parts machined only to the tolerances shown would yield {drawn}%")
   } else {
