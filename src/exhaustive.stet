@@ -1,13 +1,16 @@
 // The search that can prove a plan cheapest. It takes the dimensions in turn, and keeps just the
 // partial plans that no other beats on both cost and variance, so it accounts for every combination
 // without listing them.
+//
+// frontier.stet thins its partial plans in the same way, but its points need a wider total and no
+// way back to a plan. Sharing a type of point cost this search a fifth more time and memory.
 import ./dimension { Callout, Dimension, Money }
 import ./lengths { Variance }
 import ./plan { Plan, is_choice_for, total_cost, total_variance }
 
 // The totals of a plan for the first few dimensions. It's the point number `parent` of the frontier
 // before, with callout number `choice` for the latest dimension.
-data Point { cost: Money, variance: Variance, parent: Size, choice: Size }
+data TracedPoint { cost: Money, variance: Variance, parent: Size, choice: Size }
 
 // A partial plan is worth extending only while it's under this cost and within this variance.
 data Bounds { cost: Money, variance: Variance }
@@ -17,13 +20,13 @@ spec fn is_within(bounds: Bounds, cost: Int, variance: Int) -> Bool {
 }
 
 // Some point is at least as good as these totals, on both counts.
-spec fn covers(points: [Point], cost: Int, variance: Int) -> Bool {
+spec fn covers(points: [TracedPoint], cost: Int, variance: Int) -> Bool {
   any point in points { point.cost.units <= cost and point.variance <= variance }
 }
 
 // The frontier for the first `done` dimensions hasn't lost any whole plan that's within the bounds.
 spec fn covers_rivals(
-  frontier: [Point],
+  frontier: [TracedPoint],
   dimensions: [Dimension],
   done: Int,
   bounds: Bounds,
@@ -56,8 +59,8 @@ pub fn cheapest(dimensions: [Dimension], budget: Variance, known: Plan, limit: S
   }
 
   bounds = Bounds { cost: known.cost, variance: budget }
-  var frontier: List<Point> = [Point { cost: 0, variance: 0, parent: 0, choice: 0 }]
-  var earlier = List<List<Point>>(), allowance = limit
+  var frontier: List<TracedPoint> = [TracedPoint { cost: 0, variance: 0, parent: 0, choice: 0 }]
+  var earlier = List<List<TracedPoint>>(), allowance = limit
   for at, dimension in dimensions {
     // This is why the search is exhaustive: whatever it has dropped, it has kept something as good.
     invariant covers_rivals(frontier, dimensions, at, bounds)
@@ -76,19 +79,21 @@ pub fn cheapest(dimensions: [Dimension], budget: Variance, known: Plan, limit: S
 }
 
 // Each point with each callout added, apart from those that go out of bounds.
-fn extensions(frontier: [Point], callouts: [Callout], bounds: Bounds) -> List<Point> {
-  claim every point in frontier { covers_each(result, point, callouts, bounds) }
+fn extensions(frontier: [TracedPoint], callouts: [Callout], bounds: Bounds) -> List<TracedPoint> {
+  claim every point in frontier { covers_extensions(result, point, callouts, bounds) }
 
-  var points = List<Point>()
+  var points = List<TracedPoint>()
   for parent, point in frontier {
     // Every point so far has been tried with every callout.
-    invariant every before in frontier[..parent] { covers_each(points, before, callouts, bounds) }
+    invariant every before in frontier[..parent] {
+      covers_extensions(points, before, callouts, bounds)
+    }
 
     for choice, callout in callouts {
       cost = point.cost + callout.cost
       variance = point.variance + callout.variance()
       if cost < bounds.cost and variance <= bounds.variance {
-        points.push(Point { cost, variance, parent, choice })
+        points.push(TracedPoint { cost, variance, parent, choice })
       }
     }
   }
@@ -96,7 +101,13 @@ fn extensions(frontier: [Point], callouts: [Callout], bounds: Bounds) -> List<Po
   points
 }
 
-spec fn covers_each(points: [Point], point: Point, callouts: [Callout], bounds: Bounds) -> Bool {
+// The point with any one callout added is either covered or out of bounds, by cost or by variance.
+spec fn covers_extensions(
+  points: [TracedPoint],
+  point: TracedPoint,
+  callouts: [Callout],
+  bounds: Bounds,
+) -> Bool {
   every callout in callouts {
     cost = point.cost.units + callout.cost.units
     variance = point.variance + callout.sigma.units * callout.sigma.units
@@ -105,11 +116,11 @@ spec fn covers_each(points: [Point], point: Point, callouts: [Callout], bounds: 
 }
 
 // Drops each point that another is at least as good as.
-fn undominated(take points: List<Point>) -> List<Point> {
+fn undominated(take points: List<TracedPoint>) -> List<TracedPoint> {
   claim every point in old points { covers(result, point.cost.units, point.variance) }
 
   points.sort_by(point => (point.cost.units, point.variance))
-  var kept = List<Point>()
+  var kept = List<TracedPoint>()
   for at, point in points {
     invariant every seen in points[..at] { covers(kept, seen.cost.units, seen.variance) }
 
@@ -123,7 +134,7 @@ fn undominated(take points: List<Point>) -> List<Point> {
 
 // Follows a point's parents back through the earlier frontiers, to find the plan that it stands
 // for.
-fn trace_back(dimensions: [Dimension], earlier: [List<Point>], end: Point) -> Plan {
+fn trace_back(dimensions: [Dimension], earlier: [List<TracedPoint>], end: TracedPoint) -> Plan {
   claim is_choice_for(dimensions, result.callouts)
 
   var choices = List.filled(dimensions.size, 0), point = end
@@ -136,13 +147,16 @@ fn trace_back(dimensions: [Dimension], earlier: [List<Point>], end: Point) -> Pl
 }
 
 proof fn step_keeps_rivals(
-  frontier: [Point],
-  next: [Point],
+  frontier: [TracedPoint],
+  next: [TracedPoint],
   dimensions: [Dimension],
   at: Int,
   bounds: Bounds,
 ) {
   require 0 <= at < dimensions.size and covers_rivals(frontier, dimensions, at, bounds)
-  require every point in frontier { covers_each(next, point, dimensions[at].callouts, bounds) }
+  require every point in frontier {
+    covers_extensions(next, point, dimensions[at].callouts, bounds)
+  }
+
   claim covers_rivals(next, dimensions, at + 1, bounds)
 }

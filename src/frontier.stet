@@ -1,16 +1,17 @@
 // For one gap on its own: the least that its first few dimensions can be charged, for each variance
-// that they might be allowed.
+// that they might be allowed. lower_bound.stet looks those up. It never needs the plan behind one,
+// as exhaustive.stet does, whose header says why the two don't share their points.
 import ./dimension { Callout }
 import ./lengths { Variance }
 
-// The totals of a partial plan.
-data Point { charge: i128, variance: Variance }
+// The totals of a partial plan. A charge is in billionths of a cent, so it needs an i128.
+data ChargedPoint { charge: i128, variance: Variance }
 
-pub type Frontier { points: List<Point> }
+pub type Frontier { points: List<ChargedPoint> }
   claim is_staircase(@points)
 
 // Each point is charged at least as much as those before it, and varies less.
-spec fn is_staircase(points: [Point]) -> Bool {
+spec fn is_staircase(points: [ChargedPoint]) -> Bool {
   every later in 0..points.size {
     every earlier in 0..later {
       points[earlier].charge <= points[later].charge
@@ -19,7 +20,7 @@ spec fn is_staircase(points: [Point]) -> Bool {
   }
 }
 
-spec fn has_as_good(points: [Point], charge: Int, variance: Int) -> Bool {
+spec fn has_as_good(points: [ChargedPoint], charge: Int, variance: Int) -> Bool {
   any point in points { point.charge <= charge and point.variance <= variance }
 }
 
@@ -32,7 +33,7 @@ pub spec fn Frontier.covers(self, charge: Int, variance: Int) -> Bool {
 pub fn Frontier.start() -> Frontier {
   claim result.covers(0, 0)
 
-  Frontier { points: [Point { charge: 0, variance: 0 }] }
+  Frontier { points: [ChargedPoint { charge: 0, variance: 0 }] }
 }
 
 pub fn Frontier.size(self) -> Size { @points.size }
@@ -51,20 +52,20 @@ pub fn Frontier.least_charge(self, room: Variance) -> i128? {
 pub fn Frontier.extended(self, callouts: [Callout], rate: Size, most: Variance) -> Frontier {
   claim result.extends(self, callouts, rate, most)
 
-  var points = List<Point>()
+  var points = List<ChargedPoint>()
   for parent, point in @points {
     invariant every before in @points[..parent] {
-      covers_each(points, before, callouts, rate, most)
+      covers_charges(points, before, callouts, rate, most)
     }
 
     for callout in callouts {
       charge = point.charge + i128(rate) * callout.cost.units
       variance = point.variance + callout.variance()
-      if variance <= most { points.push(Point { charge, variance }) }
+      if variance <= most { points.push(ChargedPoint { charge, variance }) }
     }
   }
 
-  Frontier { points: undominated(points) }
+  Frontier { points: staircase_of(points) }
 }
 
 pub spec fn Frontier.extends(
@@ -74,12 +75,13 @@ pub spec fn Frontier.extends(
   rate: Int,
   most: Int,
 ) -> Bool {
-  every point in before.points { covers_each(@points, point, callouts, rate, most) }
+  every point in before.points { covers_charges(@points, point, callouts, rate, most) }
 }
 
-spec fn covers_each(
-  points: [Point],
-  point: Point,
+// The point with any one callout added is either covered or above `most`. No charge is too high.
+spec fn covers_charges(
+  points: [ChargedPoint],
+  point: ChargedPoint,
   callouts: [Callout],
   rate: Int,
   most: Int,
@@ -92,12 +94,14 @@ spec fn covers_each(
   }
 }
 
-fn undominated(take points: List<Point>) -> List<Point> {
+// Drops each point that another is at least as good as, and leaves the rest in the order that
+// `least_charge` needs for its binary search.
+fn staircase_of(take points: List<ChargedPoint>) -> List<ChargedPoint> {
   claim is_staircase(result)
   claim every point in old points { has_as_good(result, point.charge, point.variance) }
 
   points.sort_by(point => (point.charge, point.variance))
-  var kept = List<Point>()
+  var kept = List<ChargedPoint>()
   for at, point in points {
     // Whatever has been dropped, something as good has been kept.
     invariant every seen in points[..at] { has_as_good(kept, seen.charge, seen.variance) }
