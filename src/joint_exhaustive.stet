@@ -7,7 +7,7 @@ import ./lower_bound { LowerBound, fits_rooms }
 import ./plan {
   Cap, Plan, gap_variance, gap_variance_step, is_choice_for, is_within_caps, total_cost,
 }
-import ./prices { Prices }
+import ./variance_worth { VarianceWorth }
 
 // A plan for all but the first `left` dimensions. The latest has its callout number `choice`.
 data Partial {
@@ -64,7 +64,7 @@ pub data Found { plan: Plan, is_cheapest: Bool }
 pub fn cheapest(
   dimensions: [Dimension],
   caps: [Cap],
-  prices: Prices,
+  worth: VarianceWorth,
   known: Plan,
   edit allowance: Size,
 ) -> Found {
@@ -73,7 +73,7 @@ pub fn cheapest(
     and is_within_caps(caps, result.plan.callouts)
   claim if result.is_cheapest { is_least_cost(dimensions, caps, result.plan.cost) }
 
-  bound = LowerBound.build(dimensions, caps, prices, edit allowance)
+  bound = LowerBound.build(dimensions, caps, worth, edit allowance)
     else return Found { plan: known, is_cheapest: false }
   start = Partial {
     left: dimensions.size,

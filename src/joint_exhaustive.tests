@@ -9,7 +9,7 @@ fn settled(dimensions: [Dimension], caps: [Cap], limit: Size) -> Found {
   var allowance = limit
   known = Plan.tightest(dimensions)
   if not known.is_within(caps) { panic("a test's caps can be met") }
-  cheapest(dimensions, caps, Prices.estimate(dimensions, caps), known, edit allowance)
+  cheapest(dimensions, caps, VarianceWorth.estimate(dimensions, caps), known, edit allowance)
 }
 
 // Each pair of the first three is a gap, which needs one of its two to be tightened.
@@ -53,7 +53,7 @@ fn least_cost(dimensions: [Dimension], caps: [Cap], picked: List<Callout>) -> In
 }
 
 // The numbers are tiny, so that ties are common, and so are plans that are a cent or a square
-// millionth from the best. The prices are random, since the answer mustn't depend on them.
+// millionth from the best. What variance is worth is random, since that mustn't change the answer.
 test "small assemblies agree with trying every combination" {
   set_time_limit(120s)
   var rng = random.new(1), improved = 0
@@ -73,9 +73,9 @@ test "small assemblies agree with trying every combination" {
     })
 
     var allowance: Size = 100_000
-    prices = Prices { by_gap: caps.map(_ => 0.01 + rng.float()) }
+    worth = VarianceWorth { by_gap: caps.map(_ => 0.01 + rng.float()) }
     if not known.is_within(caps) { panic("the caps were made to fit") }
-    found = cheapest(dimensions, caps, prices, known, edit allowance)
+    found = cheapest(dimensions, caps, worth, known, edit allowance)
     expect found.is_cheapest and least_cost(dimensions, caps, []) == found.plan.cost.units
     if found.plan.cost < known.cost { improved += 1 }
   }

@@ -7,7 +7,7 @@ import ./joint_exhaustive
 import ./joint_search
 import ./lengths { Variance }
 import ./plan { Cap, Plan, gap_variance, is_choice_for }
-import ./prices { Prices }
+import ./variance_worth { VarianceWorth }
 import ./reference { clearly_misses, may_meet, spread_never_helps }
 import ./stack { Assembly, Gap, Margins, Target }
 import ./verdict { Verdict }
@@ -212,18 +212,18 @@ fn search(
     possible.push(Cap { gap, most: budget.may_meet })
   }
 
-  prices = Prices.estimate(dimensions, certain)
-  tightened = joint_search.tighten(dimensions, certain, prices)
+  worth = VarianceWorth.estimate(dimensions, certain)
+  tightened = joint_search.tighten(dimensions, certain, worth)
   swapped = joint_search.swap_for_cheaper(dimensions, certain, tightened)
 
   var allowance = proof_limit
-  best = joint_exhaustive.cheapest(dimensions, possible, prices, swapped, edit allowance)
+  best = joint_exhaustive.cheapest(dimensions, possible, worth, swapped, edit allowance)
   if best.plan.is_within(certain) {
     return (best.plan, if best.is_cheapest { :cheapest } else { :not_proved_cheapest })
   }
 
   // That plan is too close to call, which doesn't matter if a certain one costs the same.
-  runner_up = joint_exhaustive.cheapest(dimensions, certain, prices, swapped, edit allowance)
+  runner_up = joint_exhaustive.cheapest(dimensions, certain, worth, swapped, edit allowance)
   if best.is_cheapest and runner_up.plan.cost <= best.plan.cost {
     return (runner_up.plan, :cheapest)
   }

@@ -2,7 +2,7 @@
 // needn't be cheapest.
 import ./dimension { Dimension, Money }
 import ./plan { Cap, Plan, is_choice_for, is_within_caps }
-import ./prices { Prices }
+import ./variance_worth { VarianceWorth }
 import ./search { Move, Swap, apply, moves_from }
 
 // How much more variance each gap could take. That's negative for one that's over its cap.
@@ -10,16 +10,16 @@ fn rooms_in(caps: [Cap], plan: Plan) -> List<i128> {
   caps.map(cap => i128(cap.most) - plan.variance_in(cap.gap))
 }
 
-// Starts from the best buys at these prices, and keeps making whichever tightening removes the most
-// excess for the money. The tightest plan has to be within the caps.
-pub fn tighten(dimensions: [Dimension], caps: [Cap], prices: Prices) -> Plan {
+// Starts from the best buys, variance included, and keeps making whichever tightening removes the
+// most excess for the money. The tightest plan has to be within the caps.
+pub fn tighten(dimensions: [Dimension], caps: [Cap], worth: VarianceWorth) -> Plan {
   claim is_choice_for(dimensions, result.callouts) and is_within_caps(caps, result.callouts)
 
-  var plan = prices.plan(dimensions, caps)
+  var plan = worth.plan(dimensions, caps)
   while not plan.is_within(caps) {
     rooms = rooms_in(caps, plan)
     tightenings = moves_from(dimensions, plan).filter(move => move.variance < 0)
-    best = tightenings.max_by(move => value_of(move, caps, rooms, prices))
+    best = tightenings.max_by(move => value_of(move, caps, rooms, worth))
       else panic("the tightest plan is within the caps")
     apply(dimensions, edit plan, best)
   }
@@ -28,15 +28,15 @@ pub fn tighten(dimensions: [Dimension], caps: [Cap], prices: Prices) -> Plan {
 }
 
 // What the excess variance that a tightening removes is worth, for each cent that it costs.
-fn value_of(move: Move, caps: [Cap], rooms: [i128], prices: Prices) -> F64 {
-  var worth = 0.0
+fn value_of(move: Move, caps: [Cap], rooms: [i128], worth: VarianceWorth) -> F64 {
+  var removed = 0.0
   for g, room in rooms {
     if room < 0 and caps[g].gap.effects.has(move.at) {
-      worth += prices.by_gap[g] * F64(min(-room, -move.variance))
+      removed += worth.by_gap[g] * F64(min(-room, -move.variance))
     }
   }
 
-  if move.cost <= 0 { F64.infinity() } else { worth / F64(move.cost.units) }
+  if move.cost <= 0 { F64.infinity() } else { removed / F64(move.cost.units) }
 }
 
 // Keeps making the swap that saves the most, until none that's within the caps saves anything.
@@ -62,7 +62,7 @@ fn best_swap(dimensions: [Dimension], caps: [Cap], plan: Plan) -> Swap? {
   for saving in moves {
     if saving.cost >= 0 { continue }
 
-    overfull = prices.gaps_with(caps, saving.at).filter(g => saving.variance > rooms[g])
+    overfull = variance_worth.gaps_with(caps, saving.at).filter(g => saving.variance > rooms[g])
     if overfull.is_empty() and saving.cost < best_cost {
       best = Swap { saving, offset: none }
       best_cost = saving.cost

@@ -2,9 +2,9 @@ import ./examples { cap_on, made, processes }
 
 fn tightened_for(cost: dimension.Price) -> Dimension { made([(0, 0.04), (cost, 0.01)]) }
 
-// At these prices, the search starts from the loosest plan.
+// With variance worth so little, the search starts from the loosest plan.
 fn tightened(dimensions: [Dimension], caps: [Cap]) -> Text {
-  processes(tighten(dimensions, caps, Prices { by_gap: List.filled(caps.size, 1e-12) }))
+  processes(tighten(dimensions, caps, VarianceWorth { by_gap: List.filled(caps.size, 1e-12) }))
 }
 
 test "one shared dimension is tightened in place of two others, if it's better value" {

@@ -8,7 +8,7 @@ import ./plan {
   Cap, gap_variance, gap_variance_grows, gap_variance_step, is_choice_for, is_within_caps,
   total_cost,
 }
-import ./prices { Prices }
+import ./variance_worth { VarianceWorth }
 
 const whole = 1_000_000_000  // Shares are in billionths, so charges are in billionths of a cent.
 
@@ -65,13 +65,13 @@ pub spec fn LowerBound.is_for(self, dimensions: [Dimension], caps: [Cap]) -> Boo
 pub fn LowerBound.build(
   dimensions: [Dimension],
   caps: [Cap],
-  prices: Prices,
+  worth: VarianceWorth,
   edit allowance: Size,
 ) -> LowerBound? {
   claim if result is some(bound) { bound.is_for(dimensions, caps) }
   claim allowance <= old allowance
 
-  shares = List.filled_by(dimensions.size, at => shares_for(caps, at, prices))
+  shares = List.filled_by(dimensions.size, at => shares_for(caps, at, worth))
   var frontiers = List<List<Frozen<Frontier>>>()
   for g, cap in caps {
     frontiers.push(try frontiers_for(dimensions, cap, shares, g, edit allowance))
@@ -80,15 +80,15 @@ pub fn LowerBound.build(
   LowerBound { shares, frontiers }
 }
 
-// A gap pays in proportion to its price, which makes the bound at least as high as the cost of the
-// best plan that could blend processes.
-fn shares_for(caps: [Cap], at: Int, estimate: Prices) -> Shares {
+// A gap pays in proportion to what variance is worth in it, which makes the bound at least as high
+// as the cost of the best plan that could blend processes.
+fn shares_for(caps: [Cap], at: Int, worth: VarianceWorth) -> Shares {
   claim result.size == caps.size and result.sum() <= whole
 
-  total = estimate.total(prices.gaps_with(caps, at))
+  total = worth.total(variance_worth.gaps_with(caps, at))
   var shares = List<Size>(), left: Size = whole
   for g, cap in caps {
-    fraction = if cap.gap.effects.has(at) { estimate.by_gap[g] / total } else { 0.0 }
+    fraction = if cap.gap.effects.has(at) { worth.by_gap[g] / total } else { 0.0 }
     share = (fraction * F64(whole)).to_int_clamped(0, left)
     shares.push(share)
     left -= share

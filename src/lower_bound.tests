@@ -13,7 +13,7 @@ fn chain() -> (List<Dimension>, List<Cap>) {
 
 fn bound_at(by_gap: [F64], edit allowance: Size) -> LowerBound? {
   (dimensions, caps) = chain()
-  LowerBound.build(dimensions, caps, Prices { by_gap: copy by_gap }, edit allowance)
+  LowerBound.build(dimensions, caps, VarianceWorth { by_gap: copy by_gap }, edit allowance)
 }
 
 fn least(by_gap: [F64], count: Size, rooms: [Variance]) -> Money? {
@@ -23,7 +23,7 @@ fn least(by_gap: [F64], count: Size, rooms: [Variance]) -> Money? {
   bound.least_cost(dimensions, caps, count, rooms)
 }
 
-test "good prices give the cheapest plan's cost, and poor ones give less" {
+test "a good estimate gives the cheapest plan's cost, and a poor one gives less" {
   rooms = [variance_of(0.05), variance_of(0.05)]
   expect least([1.0, 1.0], 3, rooms) == 6
   expect least([1.0, 2.0], 3, rooms) == 6
