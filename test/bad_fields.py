@@ -1,10 +1,10 @@
 #!/usr/bin/env python3
 """Spoils each field of each gap and dimension in the samples, and checks whose name the refusal gives."""
 import json
-import os
 import pathlib
 import random
-import subprocess
+
+from helpers import program
 
 SAMPLES = pathlib.Path(__file__).parent.parent / "samples"
 
@@ -57,7 +57,7 @@ def check(rng, sample, kind, index, place, spoil):
     if later == "list":
         file.append(("dimensions", dict(file)["dimensions"][::-1]))
 
-    run = subprocess.run([os.environ["PROGRAM"], "-"], input=written(file), capture_output=True, encoding="utf-8")
+    run = program.run(written(file))
     owner = f'the {kind} "{name}" can\'t be read: ' if isinstance(name, str) else ""
     assert (run.returncode, run.stdout, run.stderr.count("\n")) == (2, "", 1), written(file)
     assert run.stderr.startswith(f'tolplan: {owner}"{kind}s[{index}]'), f"{name} isn't named in {run.stderr}"

@@ -8,14 +8,15 @@ import collections
 import itertools
 import json
 import math
-import os
 import random
 import re
-import subprocess
 from concurrent.futures import ThreadPoolExecutor
 from fractions import Fraction
 
-from drawing_steps import check_with_step
+from helpers import program
+from helpers.drawing_steps import check_step, run_with_step
+from helpers.drawn_yields import check_warnings
+
 
 Dimension = collections.namedtuple("Dimension", "name nominal part menu")  # A menu has (cost, sigma) by process.
 Gap = collections.namedtuple("Gap", "name low high target signs")  # A sign is 1 to open, by position.
@@ -134,11 +135,12 @@ def check_section(text, gap, dimensions, margins, picks):
 def check(assembly, proof_limit):
     """Returns the kinds of case that the assembly turned out to be."""
     _, dimensions, gaps = assembly
-    options = [] if proof_limit is None else ["--proof-limit", str(proof_limit)]
-    command = [os.environ["PROGRAM"], *options, "-"]
-    run = subprocess.run(command, input=file_of(*assembly), capture_output=True, encoding="utf-8")
-    assert run.stderr == "", run.stderr
-    warnings = check_with_step(command, file_of(*assembly), run)
+    file = file_of(*assembly)
+    run = program.run_good_file(file, proof_limit)
+    step, stepped = run_with_step(file, proof_limit)
+    check_step(file, step, run, stepped)
+    warned = {"a warning with no step": check_warnings(file, run), "a warning with a step": check_warnings(file, stepped)}
+    warnings = [kind for kind, applies in warned.items() if applies]
     top, *sections, overall = re.split(r"\n\n(?=Gap \d|All gaps at once)", run.stdout)
 
     rows = {row[0]: row[1:] for row in rows_of(top)}

@@ -8,15 +8,15 @@ import collections
 import itertools
 import json
 import math
-import os
 import random
 import re
-import subprocess
 from concurrent.futures import ThreadPoolExecutor
 from decimal import Decimal
 from fractions import Fraction
 
-from drawing_steps import check_with_step
+from helpers import program
+from helpers.drawing_steps import check_step, run_with_step
+from helpers.drawn_yields import check_warnings
 
 
 def exact(number):
@@ -184,11 +184,12 @@ def check_shortfall(margins, menus, picks, report):
 
 def check(stack, proof_limit):
     """Returns the kinds of case that the stack turned out to be."""
-    options = [] if proof_limit is None else ["--proof-limit", str(proof_limit)]
-    command = [os.environ["PROGRAM"], *options, "-"]
-    run = subprocess.run(command, input=json.dumps(stack), capture_output=True, encoding="utf-8")
-    assert run.stderr == "", run.stderr
-    warnings = check_with_step(command, json.dumps(stack), run)
+    file = json.dumps(stack)
+    run = program.run_good_file(file, proof_limit)
+    step, stepped = run_with_step(file, proof_limit)
+    check_step(file, step, run, stepped)
+    warned = {"a warning with no step": check_warnings(file, run), "a warning with a step": check_warnings(file, stepped)}
+    warnings = [kind for kind, applies in warned.items() if applies]
     report = run.stdout
     rows = {cells[0]: cells[1:] for cells in (re.split("  +", line) for line in report.splitlines())}
     shop = {process["name"]: process for process in stack["processes"]}

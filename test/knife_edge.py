@@ -5,12 +5,11 @@ The proofs assume that the planner's formula for the bell curve is right. This t
 matters most, and with no floats.
 """
 import collections
-import json
 import math
-import os
 import random
-import subprocess
 from decimal import Decimal, getcontext
+
+from helpers import program
 
 getcontext().prec = 70
 PI = Decimal("3.141592653589793238462643383279502884197169399375105820974944592307816")
@@ -51,9 +50,7 @@ def report(margins, target, variance, costs):
         "processes": [{"name": "turn", "sigma": sigmas[0]}, {"name": "grind", "sigma": 0.000001}],
         "dimensions": [{"name": f"d{i}", "nominal": 0, "effect": "opens", **s} for i, s in enumerate(sources)],
     }
-    run = subprocess.run([os.environ["PROGRAM"], "-"], input=json.dumps(stack), capture_output=True, encoding="utf-8")
-    assert run.stderr == "", run.stderr
-    return run.stdout
+    return program.run_good_file(stack).stdout
 
 
 def standing(margins, target, variance):

@@ -1,10 +1,9 @@
 #!/usr/bin/env python3
 """Runs the built program on long stacks, and on the largest and smallest numbers that it takes."""
-import json
 import math
-import os
 import random
-import subprocess
+
+from helpers import program
 
 SIGMAS = {"saw": 0.1, "mill": 0.03, "turn": 0.02, "bore": 0.008, "grind": 0.003}
 
@@ -20,9 +19,7 @@ def plan(sigmas, dimensions, half_width):
             for i, dimension in enumerate(dimensions)
         ],
     }
-    run = subprocess.run([os.environ["PROGRAM"], "-"], input=json.dumps(stack), capture_output=True, encoding="utf-8")
-    assert run.stderr == "", run.stderr
-    return run.stdout
+    return program.run_good_file(stack).stdout
 
 
 def long_stack(size):

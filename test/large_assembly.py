@@ -1,10 +1,9 @@
 #!/usr/bin/env python3
 """Runs the built program on large files with gaps, and on the largest numbers that it takes."""
-import json
 import math
-import os
 import random
-import subprocess
+
+from helpers import program
 
 SIGMAS = {"mill": 0.025, "turn": 0.02, "fine turn": 0.01, "jig bore": 0.008, "grind": 0.003}
 
@@ -36,10 +35,7 @@ def plan(sigmas, costs, gaps, seconds):
             for i, (members, margin) in enumerate(gaps)
         ],
     }
-    command = [os.environ["PROGRAM"], "-"]
-    run = subprocess.run(command, input=json.dumps(assembly), capture_output=True, encoding="utf-8", timeout=seconds)
-    assert run.stderr == "", run.stderr
-    return run.stdout
+    return program.run_good_file(assembly, seconds=seconds).stdout
 
 
 def random_plan(size, gap_count, gap_size, costs, seconds, seed=1):

@@ -4,12 +4,11 @@
 Lengths are in millionths here, so that the model is exact.
 """
 import collections
-import json
-import os
 import random
 import re
-import subprocess
 from decimal import Decimal
+
+from helpers import program
 
 LONGEST = 10**12
 
@@ -59,7 +58,7 @@ def run(processes, parts):
         "processes": [{"name": name, **lengths(process)} for name, process in processes.items()],
         "dimensions": [{"name": name, "nominal": 0, "effect": "opens", **source} for name, source in sources.items()],
     }
-    return subprocess.run([os.environ["PROGRAM"], "-"], input=json.dumps(stack), capture_output=True, encoding="utf-8")
+    return program.run(stack)
 
 
 def check_advice(part, advice):

@@ -1,4 +1,5 @@
 """Checks a report's warnings against the tolerances that it shows, for the scripts that make random files."""
+import json
 import math
 import re
 from fractions import Fraction
@@ -17,8 +18,12 @@ def drawn_sigma(dimension, report):
     return rounded_up(Fraction(shown) / 3)
 
 
-def check_warnings(file, run):
-    """Each gap of a plan ends with a warning just if parts made to the table would miss its target."""
+def check_warnings(text, run):
+    """Each gap of a plan ends with a warning just if parts made to the table would miss its target.
+
+    Returns how many warnings there are.
+    """
+    file = json.loads(text, parse_float=Fraction)
     sigmas = {dimension["name"]: drawn_sigma(dimension, run.stdout) for dimension in file["dimensions"]}
     sections = re.split(r"\n(?=Gap \d|All gaps at once)", run.stdout)[1:-1] or [run.stdout]
     members = [gap["opens"] + gap["closes"] for gap in file["gaps"]] if "gaps" in file else [list(sigmas)]
