@@ -10,13 +10,23 @@ import json
 import math
 import random
 import re
-from concurrent.futures import ThreadPoolExecutor
 from fractions import Fraction
 
 from helpers import program
+from helpers.cases import check_all, expect_kinds
 from helpers.drawing_steps import check_step, run_with_step
 from helpers.drawn_yields import check_warnings
+from helpers.reports import advised_shift, checked_yields, heading_of, rows_by_name, rows_of, sections_of
 
+# No process here has a `tightest`, so a warning with no step is never expected.
+KINDS = [
+    "cheapest",
+    "cheapest within a low limit",
+    "not proved",
+    "out of reach",
+    "some gaps in reach",
+    "a warning with a step",
+]
 
 Dimension = collections.namedtuple("Dimension", "name nominal part menu")  # A menu has (cost, sigma) by process.
 Gap = collections.namedtuple("Gap", "name low high target signs")  # A sign is 1 to open, by position.
@@ -90,34 +100,24 @@ def yields_of(gap, margins, picks):
     return normal, 100 * max(0, 1 - Fraction(variance, min(margins) ** 2)) if min(margins) > 0 else 0
 
 
-def rows_of(text):
-    return [re.split("  +", line) for line in text.splitlines()]
-
-
-def printed_yields(text):
-    """Returns both percentages, having checked the misfits that are beside them."""
-    found = re.findall(r"(?:bell curve|distribution) +(\S+)%  (?:about|at most) (\S+) in a million", text)
-    assert all(misfits == f"{math.ceil((100 - Fraction(percent)) * 10_000):,}" for percent, misfits in found)
-    return [Fraction(percent) for percent, _ in found]
-
-
 def check_advice(text, gap, gaps, dimensions, margins, picks):
     widest = max(sorted(gap.signs), key=lambda at: picks[at][1])
     assert re.findall(r"for the spread: (\w+),", text) == [f"d{widest}"] * (picks[widest][1] > 0)
     assert ("isn't inside the clearance" in text) == (min(margins) <= 0)
 
-    advice = re.search(r"(widen|narrow) the gap by (\S+) mm would center it.\nMachined .* other gap: (.*)\.\n\n", text)
-    shift = 1000 * Fraction(advice[2]) * (1 if advice[1] == "widen" else -1) if advice else 0
+    shift = 1000 * advised_shift(text)
     assert margins[0] + shift == margins[1] - shift
     own = [at for at in sorted(gap.signs) if not dimensions[at].part and sum(at in g.signs for g in gaps) == 1]
-    assert advice[3] == (", ".join(f"d{at}" for at in own) or "none") if advice else "Machined" not in text
+    listed = ", ".join(f"d{at}" for at in own) or "none"
+    advice = f"would center it.\nMachined dimensions that are in no other gap: {listed}.\n\n"
+    assert advice in text if shift else "Machined" not in text and "center it" not in text
 
 
 def check_section(text, gap, dimensions, margins, picks):
     """Returns the gap's printed yields."""
-    heading = re.search(r"Clearance (\S+) to (\S+) mm, average gap (\S+) mm, target yield (\S+)%", text)
-    assert [1000 * Fraction(n) for n in heading.groups()[:3]] == [gap.low, gap.high, gap.low + margins[0]]
-    assert float(heading[4]) == gap.target
+    heading = heading_of(text)
+    assert [1000 * length for length in heading[:3]] == [gap.low, gap.high, gap.low + margins[0]]
+    assert float(heading.target) == gap.target
 
     rows = [row for row in rows_of(text) if re.fullmatch(r"d\d", row[0])]
     assert [row[:2] for row in rows] == [[f"d{at}", "opens" if s > 0 else "closes"] for at, s in sorted(gap.signs.items())]
@@ -126,24 +126,24 @@ def check_section(text, gap, dimensions, margins, picks):
         assert abs(float(share[:-1]) - 100 * variance / sum(variances)) < 0.0501 if any(variances) else share == "-"
 
     normal, floor = yields_of(gap, margins, picks)
-    shown = printed_yields(text)
+    shown = checked_yields(text)
     assert -1e-9 < normal - float(shown[0]) < 1.0001e-5 and 0 <= floor - shown[1] < Fraction("0.00001")
     assert ("is met even without it" in text) == (floor >= gap.target)
     return shown
 
 
 def check(assembly, proof_limit):
-    """Returns the kinds of case that the assembly turned out to be."""
+    """Says which kinds of case the assembly turned out to be."""
     _, dimensions, gaps = assembly
     file = file_of(*assembly)
     run = program.run_good_file(file, proof_limit)
     step, stepped = run_with_step(file, proof_limit)
     check_step(file, step, run, stepped)
-    warned = {"a warning with no step": check_warnings(file, run), "a warning with a step": check_warnings(file, stepped)}
-    warnings = [kind for kind, applies in warned.items() if applies]
-    top, *sections, overall = re.split(r"\n\n(?=Gap \d|All gaps at once)", run.stdout)
+    warnings, warnings_with_step = check_warnings(file, run), check_warnings(file, stepped)
 
-    rows = {row[0]: row[1:] for row in rows_of(top)}
+    top, *sections, overall = sections_of(run.stdout)
+
+    rows = rows_by_name(top)
     picks = [d.menu[rows[d.name][2]] for d in dimensions]
     cost = sum(price for price, _ in picks)
     assert [100 * Fraction(rows[d.name][3]) for d in dimensions] == [price for price, _ in picks]
@@ -161,28 +161,32 @@ def check(assembly, proof_limit):
         assert ("THIS GAP'S TARGET IS OUT OF REACH." in text) == (not any(met)) == (float(shown[i][0]) < gap.target)
         if not any(met):
             check_advice(text, gap, gaps, dimensions, room, picks)
-    assert printed_yields(overall) == [max(0, 100 - sum(100 - own for own in figures)) for figures in zip(*shown)]
+    assert checked_yields(overall) == [max(0, 100 - sum(100 - own for own in figures)) for figures in zip(*shown)]
 
     assert ("THE TARGET IS OUT OF REACH" in top) == (not costs) and run.returncode == (0 if costs else 1)
     if not costs:
+        verdict = "out of reach"
         assert [sigma for _, sigma in picks] == [min(sigma for _, sigma in d.menu.values()) for d in dimensions]
-        return ["out of reach"] + ["some gaps in reach"] * any(map(any, meets))
-    if proof_limit is not None and "a cheaper one may exist" in top:
+    elif proof_limit is not None and "a cheaper one may exist" in top:
+        verdict = "not proved"
         assert "cheapest" not in run.stdout
-        return warnings + ["not proved"]
-    assert "proved to be the cheapest" in top and cost == min(costs)
-    return warnings + ["cheapest"] + ["cheapest within a low limit"] * (proof_limit is not None)
+    else:
+        verdict = "cheapest"
+        assert "proved to be the cheapest" in top and cost == min(costs)
+
+    return {
+        verdict: True,
+        "cheapest within a low limit": verdict == "cheapest" and proof_limit is not None,
+        "some gaps in reach": verdict == "out of reach" and any(map(any, meets)),
+        "a warning with no step": warnings > 0,
+        "a warning with a step": warnings_with_step > 0,
+    }
+
+
+def describe(assembly, proof_limit):
+    return f"With a proof limit of {proof_limit}: {file_of(*assembly)}"
 
 
 rng = random.Random(1)
 cases = [(random_assembly(rng), rng.choice([None, None, rng.randint(0, 60)])) for _ in range(400)]
-with ThreadPoolExecutor(4) as pool:
-    checks = [pool.submit(check, *case) for case in cases]
-
-seen = collections.Counter()
-for outcome, (assembly, proof_limit) in zip(checks, cases):
-    if outcome.exception():
-        print(f"With a proof limit of {proof_limit}: {file_of(*assembly)}")
-    seen.update(outcome.result())
-
-assert len(seen) == 6 and min(seen.values()) >= 15, f"some kind of case is hardly tested: {seen}"
+expect_kinds(check_all(check, cases, describe), KINDS, at_least=15)

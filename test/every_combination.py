@@ -4,19 +4,35 @@
 This goes from the file to the printed page, so it covers what lies outside the claims: the fields'
 names and defaults, the bell curve itself, and how numbers and tables are written.
 """
-import collections
 import itertools
 import json
 import math
 import random
 import re
-from concurrent.futures import ThreadPoolExecutor
 from decimal import Decimal
 from fractions import Fraction
 
 from helpers import program
+from helpers.cases import check_all, expect_kinds
 from helpers.drawing_steps import check_step, run_with_step
 from helpers.drawn_yields import check_warnings
+from helpers.reports import advised_shift, checked_yields, heading_of, rows_by_name
+
+KINDS = [
+    "cheapest",
+    "cheapest within a low limit",
+    "not proved",
+    "out of reach",
+    "a part with no sigma",
+    "a floor that meets the target on a guess",
+    "a part with no cost",
+    "a part with one zero side",
+    "a sigma of 0 among others",
+    "no spread at all",
+    "an average gap on a limit",
+    "a warning with no step",
+    "a warning with a step",
+]
 
 
 def exact(number):
@@ -149,16 +165,8 @@ def check_table(stack, menus, rows):
     return picks
 
 
-def printed_yield(cells):
-    """Returns a row's percentage, having checked the misfits that are beside it."""
-    percent = exact(cells[0].removesuffix("%"))
-    assert f" {math.ceil((100 - percent) * 10_000):,} in a million" in cells[1]
-    return percent
-
-
 def check_totals(stack, report, rows, cost, normal, floor):
-    shown_normal = printed_yield(rows["Yield on a bell curve"])
-    shown_floor = printed_yield(rows["Floor for any distribution"])
+    shown_normal, shown_floor = checked_yields(report)
     assert exact(rows["Total cost"][0]) == cost
     assert -1e-9 < normal - float(shown_normal) < 1.0001e-5
     assert 0 <= floor - shown_floor < exact("0.00001")
@@ -177,29 +185,27 @@ def check_shortfall(margins, menus, picks, report):
     assert re.findall(r"for the spread: (\w+),", report) == ([f"d{best.index(max(best))}"] if any(best) else [])
     assert ("isn't inside the clearance" in report) == (min(margins) <= 0)
 
-    advice = re.search(r"(widen|narrow) the gap by (\S+)", report)
-    shift = exact(advice[2]) * (1 if advice[1] == "widen" else -1) if advice else 0
+    shift = advised_shift(report)
     assert margins[0] + shift == margins[1] - shift
 
 
 def check(stack, proof_limit):
-    """Returns the kinds of case that the stack turned out to be."""
+    """Says which kinds of case the stack turned out to be."""
     file = json.dumps(stack)
     run = program.run_good_file(file, proof_limit)
     step, stepped = run_with_step(file, proof_limit)
     check_step(file, step, run, stepped)
-    warned = {"a warning with no step": check_warnings(file, run), "a warning with a step": check_warnings(file, stepped)}
-    warnings = [kind for kind, applies in warned.items() if applies]
+    warnings, warnings_with_step = check_warnings(file, run), check_warnings(file, stepped)
+
     report = run.stdout
-    rows = {cells[0]: cells[1:] for cells in (re.split("  +", line) for line in report.splitlines())}
+    rows = rows_by_name(report)
     shop = {process["name"]: process for process in stack["processes"]}
     menus = [menu(dimension, shop) for dimension in stack["dimensions"]]
     margins = margins_of(stack)
     parts = purchased_parts(stack)
 
-    heading = re.search(r"Clearance (\S+) to (\S+) mm, average gap (\S+) mm, target yield (\S+)%", report)
     given = [stack["clearance"]["min"], stack["clearance"]["max"], mean_gap(stack["dimensions"]), stack["target_yield"]]
-    assert [exact(number) for number in heading.groups()] == [exact(number) for number in given]
+    assert list(heading_of(report)) == [exact(number) for number in given]
     assert ("* No sigma was given" in report) == any("sigma" not in part for part in parts)
 
     picks = check_table(stack, menus, rows)
@@ -221,7 +227,7 @@ def check(stack, proof_limit):
         assert "proved to be the cheapest" in report
         assert cost == min(costs) and normal >= stack["target_yield"]
 
-    kinds = {
+    return {
         verdict: True,
         "cheapest within a low limit": verdict == "cheapest" and proof_limit is not None,
         "a part with no sigma": any("sigma" not in part for part in parts),
@@ -231,24 +237,18 @@ def check(stack, proof_limit):
         "a sigma of 0 among others": any(s == 0 for _, s in picks) and any(s > 0 for _, s in picks),
         "no spread at all": all(sigma == 0 for _, sigma in picks),
         "an average gap on a limit": min(margins) == 0,
+        "a warning with no step": warnings > 0,
+        "a warning with a step": warnings_with_step > 0,
     }
-    return warnings + [kind for kind, applies in kinds.items() if applies]
 
 
-def check_all(cases):
-    seen = collections.Counter()
-    with ThreadPoolExecutor(4) as pool:
-        checks = [(pool.submit(check, stack, proof_limit), stack, proof_limit) for stack, proof_limit in cases]
-    for outcome, stack, proof_limit in checks:
-        if outcome.exception():
-            print(f"With a proof limit of {proof_limit}: {json.dumps(stack)}")
-        seen.update(outcome.result())
-    return seen
+def describe(stack, proof_limit):
+    return f"With a proof limit of {proof_limit}: {json.dumps(stack)}"
 
 
 rng = random.Random(1)
-reached = check_all((random_stack(rng), None) for _ in range(120))["cheapest"]
+reached = check_all(check, [(random_stack(rng), None) for _ in range(120)], describe)["cheapest"]
 assert 30 < reached < 100, f"{reached} of the targets were in reach, so one outcome is hardly tested"
 
-seen = check_all((odd_stack(rng), rng.choice([None, rng.randint(0, 12)])) for _ in range(280))
-assert len(seen) == 13 and min(seen.values()) >= 15, f"some kind of case is hardly tested: {seen}"
+cases = [(odd_stack(rng), rng.choice([None, rng.randint(0, 12)])) for _ in range(280)]
+expect_kinds(check_all(check, cases, describe), KINDS, at_least=15)

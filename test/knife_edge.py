@@ -10,6 +10,7 @@ import random
 from decimal import Decimal, getcontext
 
 from helpers import program
+from helpers.cases import expect_kinds
 
 getcontext().prec = 70
 PI = Decimal("3.141592653589793238462643383279502884197169399375105820974944592307816")
@@ -75,4 +76,4 @@ for target in map(Decimal, ["50.00001", "80", "99.73", "99.9999", "99.99999"]):
         assert standing(margins, target, below + 1) == "misses", (margins, target)
         seen[standing(margins, target, on)] += 1
 
-assert seen.keys() == {"meets", "too close"}, seen
+expect_kinds(seen, ["meets", "too close"], at_least=1)

@@ -3,14 +3,24 @@
 
 Lengths are in millionths here, so that the model is exact.
 """
-import collections
 import random
 import re
 from decimal import Decimal
 
 from helpers import program
+from helpers.cases import check_all, expect_kinds
 
 LONGEST = 10**12
+KINDS = [
+    "accepted",
+    "a process",
+    "several processes",
+    "both",
+    "several parts",
+    "a part that's offered 0 numbers",
+    "a part that's offered 1 numbers",
+    "a part that's offered 2 numbers",
+]
 
 
 def far_sigma(rng):
@@ -72,13 +82,13 @@ def check_advice(part, advice):
 
 
 def check(processes, parts):
-    """Returns the kinds of case that the stack turned out to be."""
+    """Says which kinds of case the stack turned out to be."""
     bad_processes = [name for name, process in processes.items() if not 0 < process["sigma"] <= LONGEST]
     bad_parts = [name for name, part in parts.items() if not is_possible(part)]
     result = run(processes, parts)
     if not bad_processes and not bad_parts:
         assert result.returncode in (0, 1) and result.stderr == "" and "Total cost" in result.stdout
-        return ["accepted"]
+        return {"accepted": True}
 
     assert result.returncode == 2 and result.stdout == "", "an impossible sigma is believed"
     [line] = result.stderr.splitlines()
@@ -87,18 +97,9 @@ def check(processes, parts):
     if bad_processes:
         assert "at least 0.000001" in advice
         assert "at most 1000000" in advice or processes[bad_processes[0]]["sigma"] == 0
-        return ["a process"] + ["several processes"] * (len(bad_processes) > 1) + ["both"] * bool(bad_parts)
-    return [check_advice(parts[bad_parts[0]], advice)] + ["several parts"] * (len(bad_parts) > 1)
+        return {"a process": True, "several processes": len(bad_processes) > 1, "both": bool(bad_parts)}
+    return {check_advice(parts[bad_parts[0]], advice): True, "several parts": len(bad_parts) > 1}
 
 
 rng = random.Random(1)
-seen = collections.Counter()
-for _ in range(500):
-    stack = random_stack(rng)
-    try:
-        seen.update(check(*stack))
-    except Exception:
-        print(stack)
-        raise
-
-assert len(seen) == 8 and min(seen.values()) >= 10, f"some kind of case is hardly tested: {seen}"
+expect_kinds(check_all(check, [random_stack(rng) for _ in range(500)]), KINDS, at_least=10)

@@ -6,13 +6,14 @@ from fractions import Fraction
 
 from . import program
 from .drawn_yields import WARNING
+from .reports import rows_of
 
 STEPS = [0.000001, 0.0001, 0.002, 0.005, 0.007, 0.01, 0.012345, 0.25, 1_000_000]
 
 
 def cells_of(report):
     """Leaves out the warnings, which depend on the step."""
-    return [re.split("  +", line) for line in re.sub(WARNING, "", report).splitlines()]
+    return rows_of(re.sub(WARNING, "", report))
 
 
 def run_with_step(text, proof_limit):

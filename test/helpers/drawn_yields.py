@@ -4,6 +4,8 @@ import math
 import re
 from fractions import Fraction
 
+from .reports import heading_of, sections_of
+
 WARNING = r"\nParts machined only to the tolerances shown would yield (\d+\.\d{5})%, so keep to the processes named\."
 
 
@@ -25,18 +27,17 @@ def check_warnings(text, run):
     """
     file = json.loads(text, parse_float=Fraction)
     sigmas = {dimension["name"]: drawn_sigma(dimension, run.stdout) for dimension in file["dimensions"]}
-    sections = re.split(r"\n(?=Gap \d|All gaps at once)", run.stdout)[1:-1] or [run.stdout]
+    sections = sections_of(run.stdout)[1:-1] or [run.stdout]
     members = [gap["opens"] + gap["closes"] for gap in file["gaps"]] if "gaps" in file else [list(sigmas)]
 
     warnings = 0
     for section, names in zip(sections, members, strict=True):
-        heading = re.search(r"Clearance (\S+) to (\S+) mm, average gap (\S+) mm, target yield (\S+)%", section)
-        low, high, mean, target = map(Fraction, heading.groups())
+        low, high, mean, target = heading_of(section)
         scale = math.sqrt(2 * sum(sigmas[name] ** 2 for name in names))
         fits = 50 * (math.erf((mean - low) / scale) + math.erf((high - mean) / scale)) if scale else 100
         if run.returncode == 0 and fits < target:
             warning = re.search(WARNING + r"\n\Z", section)
-            assert warning, f"no warning that the tolerances shown yield {fits:.5f}%, for a target of {heading[4]}%"
+            assert warning, f"no warning that the tolerances shown yield {fits:.5f}%, for a target of {float(target)}%"
             assert -1e-9 < fits - float(warning[1]) < 1.0001e-5
             warnings += 1
     assert run.stdout.count("Parts machined") == warnings
