@@ -1,4 +1,4 @@
-import ./examples { gauge_block, made, processes, purchased }
+import ./builders { gauge_block, made, processes, purchased }
 import ./lengths { variance_of }
 
 // The cheapest plan within a sigma of 0.05, when all that's known is the tightest one.

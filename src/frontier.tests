@@ -1,4 +1,4 @@
-import ./examples { made }
+import ./builders { made }
 import ./lengths { variance_of }
 
 fn two_dimensions(most: Variance) -> Frontier {

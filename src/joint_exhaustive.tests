@@ -1,8 +1,6 @@
 import random
-import ./examples { cap_on, gap_of, gauge_block, made, processes }
+import ./builders { cap_on, gap_of, gauge_block, made, processes, tightened_for }
 import ./lengths { Length }
-
-fn tightened_for(cost: dimension.Price) -> Dimension { made([(1, 0.04), (1 + cost, 0.01)]) }
 
 // Searches when all that's known is the tightest plan.
 fn settled(dimensions: [Dimension], caps: [Cap], limit: Size) -> Found {
@@ -14,7 +12,12 @@ fn settled(dimensions: [Dimension], caps: [Cap], limit: Size) -> Found {
 
 // Each pair of the first three is a gap, which needs one of its two to be tightened.
 fn triangle(limit: Size) -> Found {
-  dimensions = [tightened_for(3), tightened_for(4), tightened_for(2), gauge_block(5)]
+  dimensions = [
+    tightened_for(3, loose_cost: 1),
+    tightened_for(4, loose_cost: 1),
+    tightened_for(2, loose_cost: 1),
+    gauge_block(5),
+  ]
   caps = [cap_on([0, 1], 0.05), cap_on([1, 2], 0.05), cap_on([0, 2, 3], 0.05)]
   settled(dimensions, caps, limit)
 }

@@ -1,6 +1,6 @@
 import ./bell_curve { BellCurve }
 import ./dimension { Price }
-import ./examples { gap_of, made, processes, purchased }
+import ./builders { edge_sigma, gap_of, knife_edge, made, processes, purchased }
 import ./lengths { Extent, Offset }
 import ./stack { Clearance, Dimensions, Gaps, Target }
 import ./yields { YieldError }
@@ -16,7 +16,7 @@ fn assembly_of(dimensions: [Dimension], gaps: [Gap]) -> Assembly {
   }
 }
 
-// The examples' nominals are all 0, so the gap averages 0.
+// The builders' nominals are all 0, so the gap averages 0.
 fn centered(members: [Int], margin: Offset, target: Target = 99.73) -> Gap {
   gap_of(members, Clearance { min: -margin, max: margin }, target)
 }
@@ -62,18 +62,16 @@ test "each gap that's out of reach blames the first of its own dimensions that v
   expect standings(outcome) == [:out_of_reach(1), :met, :out_of_reach(2)]
 }
 
-// With a sigma of 0.018521 for the first dimension, the first gap's yield is 99.9999000000000004%,
-// as worked out to 70 digits. That meets its target, but in floats it falls just short.
-fn knife_edge(menu: [(Price, Extent)], last: Dimension, second: Gap) -> Assembly {
-  sigmas: List<Extent> = [0.000121, 0.000015, 0.000002, 0.000001]
-  dimensions = [made(menu)] + sigmas.map(sigma => purchased(0, sigma)) + [last]
-  assembly_of(dimensions, [centered([0, 1, 2, 3, 4], 0.0906, 99.9999), second])
+// The first gap is the knife edge, and `last` is at position 5.
+fn edge_assembly(menu: [(Price, Extent)], last: Dimension, second: Gap) -> Assembly {
+  (dimensions, first) = knife_edge(menu)
+  assembly_of(dimensions + [last], [first, second])
 }
 
 // The second gap needs the first dimension or the last to be tightened, and the last costs this.
 fn close_rival_at(price: Price) -> Assembly {
   last = made([(0, 0.018), (price, 0.001)])
-  knife_edge([(0, 0.018521), (9, 0.001)], last, centered([0, 5], 0.06))
+  edge_assembly([(0, edge_sigma), (9, 0.001)], last, centered([0, 5], 0.06))
 }
 
 test "a plan isn't called cheapest if a cheaper one only just meets a target" {
@@ -94,10 +92,10 @@ test "one limit covers both the search that finds a close rival and the one afte
 }
 
 test "a gap that's too close to call gives the verdict, unless another is out of reach" {
-  close = plan_for(knife_edge([(1, 0.018521)], purchased(0, 0.1), centered([5], 1)), ample)
+  close = plan_for(edge_assembly([(1, edge_sigma)], purchased(0, 0.1), centered([5], 1)), ample)
   expect close.verdict == :too_close_to_call and standings(close) == [:too_close_to_call(0), :met]
 
-  both = plan_for(knife_edge([(1, 0.018521)], purchased(0, 0.1), centered([5], 0.1)), ample)
+  both = plan_for(edge_assembly([(1, edge_sigma)], purchased(0, 0.1), centered([5], 0.1)), ample)
   expect both.verdict == :out_of_reach
   expect standings(both) == [:too_close_to_call(0), :out_of_reach(5)]
 }

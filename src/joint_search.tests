@@ -1,6 +1,4 @@
-import ./examples { cap_on, made, processes }
-
-fn tightened_for(cost: dimension.Price) -> Dimension { made([(0, 0.04), (cost, 0.01)]) }
+import ./builders { cap_on, made, processes, tightened_for }
 
 // With variance worth so little, the search starts from the loosest plan.
 fn tightened(dimensions: [Dimension], caps: [Cap]) -> Text {

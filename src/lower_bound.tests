@@ -1,14 +1,10 @@
-import ./examples { cap_on, made }
+import ./builders { cap_on, tightened_for }
 import ./lengths { variance_of }
-
-fn tightened_for(cost: dimension.Price) -> Dimension { made([(1, 0.04), (1 + cost, 0.01)]) }
 
 // Two gaps that share their middle dimension, and each need one of their two to be tightened.
 fn chain() -> (List<Dimension>, List<Cap>) {
-  (
-    [tightened_for(2), tightened_for(3), tightened_for(2)],
-    [cap_on([0, 1], 0.05), cap_on([1, 2], 0.05)],
-  )
+  (own, middle) = (tightened_for(2, loose_cost: 1), tightened_for(3, loose_cost: 1))
+  ([own, middle, own], [cap_on([0, 1], 0.05), cap_on([1, 2], 0.05)])
 }
 
 fn bound_at(by_gap: [F64], edit allowance: Size) -> LowerBound? {

@@ -1,4 +1,4 @@
-import ./examples { cap_on, gap_of, made, processes, purchased }
+import ./builders { cap_on, gap_of, made, processes, purchased }
 import ./lengths { variance_of }
 
 fn with_ties() -> List<Dimension> {

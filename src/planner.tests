@@ -2,14 +2,14 @@ import random
 import sim
 import ./bell_curve { BellCurve }
 import ./dimension { Dimension, Price }
-import ./examples { gap_of, gauge_block, made, processes, purchased }
+import ./builders { edge_sigma, gap_of, gauge_block, knife_edge, made, processes, purchased }
 import ./lengths { Extent, Length }
 import ./stack { Clearance, Dimensions, Target }
 import ./yields { YieldError }
 
 const ample = 1_000_000
 
-// The examples' nominals are all 0, so the gap averages 0.
+// The builders' nominals are all 0, so the gap averages 0.
 fn stack_of(dimensions: [Dimension], clearance: Clearance, target: Target = 99.73) -> Stack {
   listed = Dimensions.of(copy dimensions) else panic("a test lists a dimension")
   gap = gap_of(List.filled_by(listed.size, at => at), clearance, target)
@@ -50,32 +50,29 @@ test "no plan can mend a gap that's outside the clearance on average, or on its 
   expect outcome.finding == :out_of_reach(0)
 }
 
-// With a sigma of 0.018521 for the made dimension, the yield is 99.9999000000000004%, as worked out
-// to 70 digits. That meets the target, but in floats it falls just short.
-fn knife_edge(menu: [(Price, Extent)]) -> Stack {
-  sigmas: List<Extent> = [0.000121, 0.000015, 0.000002, 0.000001]
-  dimensions = [made(menu)] + sigmas.map(sigma => purchased(0, sigma))
-  stack_of(dimensions, Clearance { min: -0.0906, max: 0.0906 }, 99.9999)
+fn edge_stack(menu: [(Price, Extent)]) -> Stack {
+  (dimensions, gap) = knife_edge(menu)
+  stack_of(dimensions, gap.clearance, gap.target)
 }
 
 test "a plan isn't called cheapest if a cheaper one only just meets the target" {
-  outcome = plan_for(knife_edge([(1, 0.018521), (9, 0.001)]), ample)
+  outcome = plan_for(edge_stack([(1, edge_sigma), (9, 0.001)]), ample)
   expect outcome.plan.cost == 9 and outcome.finding == :close_rival
 }
 
 test "a rival that's too close to call doesn't matter unless it's cheaper" {
-  outcome = plan_for(knife_edge([(each(9, 10), 0.018521), (9, 0.001)]), ample)
+  outcome = plan_for(edge_stack([(each(9, 10), edge_sigma), (9, 0.001)]), ample)
   expect processes(outcome.plan) == "1 - - - -" and outcome.finding is :cheapest(_)
 }
 
 test "a limit that's enough to find a close rival is enough to find the plan" {
   limit = each(0..10)
-  finding = plan_for(knife_edge([(1, 0.018521), (9, 0.001)]), limit).finding
+  finding = plan_for(edge_stack([(1, edge_sigma), (9, 0.001)]), limit).finding
   expect if limit < 6 { finding is :not_proved_cheapest(_) } else { finding is :close_rival }
 }
 
 test "a target that's only just met isn't called out of reach" {
-  expect plan_for(knife_edge([(1, 0.018521)]), ample).finding == :too_close_to_call(0)
+  expect plan_for(edge_stack([(1, edge_sigma)]), ample).finding == :too_close_to_call(0)
 }
 
 test "a wrong yield from Python can't put a target out of reach" {

@@ -1,9 +1,5 @@
+import ./builders { margins }
 import ./lengths { Extent, Offset, variance_of }
-
-// The average gap is this far from each limit.
-fn margins(lower: Offset, upper: Offset) -> Margins {
-  Margins { lower: 2 * lower.units, upper: 2 * upper.units }
-}
 
 fn yield_of(lower: Offset, upper: Offset, sigma: Extent) -> FinePercent {
   bell_curve_yield(margins(lower, upper), variance_of(sigma))

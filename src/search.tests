@@ -1,10 +1,8 @@
-import ./examples { made, processes, purchased }
+import ./builders { made, margins, processes, purchased }
 import ./lengths { Extent, variance_of }
 
-const margins = Margins { lower: 200_000, upper: 200_000 }  // 0.1 each way.
-
 fn tightened(dimensions: [Dimension], sigma: Extent) -> Text {
-  processes(tighten(dimensions, margins, variance_of(sigma)))
+  processes(tighten(dimensions, margins(0.1, 0.1), variance_of(sigma)))
 }
 
 test "nothing is tightened if the loosest plan will do" {

@@ -1,9 +1,5 @@
+import ./builders { margins }
 import ./lengths { Extent, variance_of }
-
-// The average gap is this far from each limit.
-fn margins(lower: lengths.Offset, upper: lengths.Offset) -> Margins {
-  Margins { lower: 2 * lower.units, upper: 2 * upper.units }
-}
 
 fn figures(limits: Margins, sigma: Extent) -> (Percent, Percent) {
   yields = at(limits, variance_of(sigma))
