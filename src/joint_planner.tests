@@ -1,6 +1,7 @@
 import ./bell_curve { BellCurve }
 import ./dimension { Price }
 import ./builders { edge_sigma, gap_of, knife_edge, made, processes, purchased }
+import ./fake_python { FakePython }
 import ./lengths { Extent, Offset }
 import ./stack { Clearance, Dimensions, Gaps, Target }
 import ./yields { YieldError }
@@ -100,32 +101,14 @@ test "a gap that's too close to call gives the verdict, unless another is out of
   expect standings(both) == [:too_close_to_call(0), :out_of_reach(5)]
 }
 
-// A Python that's right apart from its answer to one question, which it gets wrong or never gives.
-shared type Faulty { right_answers: Int, is_silent: Bool }
-
-Faulty is BellCurve {
-  fn chances_between(edit self, low: F64, high: F64, sigmas: [F64]) -> BellCurve.chances_between {
-    @right_answers -= 1
-    is_faulty = @right_answers == -1
-    if is_faulty and @is_silent { return :malformed }
-    :ok(sigmas.map(sigma => {
-      scale = sigma * 2.0.sqrt()
-      ((high / scale).erf() - (low / scale).erf()) / 2.0 - if is_faulty { 0.001 } else { 0.0 }
-    }))
-  }
-}
-
 test "Python can go wrong at any question about any gap, and the planner only fails" {
-  with BellCurve = Faulty { right_answers: ample, is_silent: false } {
-    _ = plan_for(chain(), ample)
-  }
-
+  with BellCurve = FakePython(:sound) { _ = plan_for(chain(), ample) }
   questions = BellCurve.chances_between.calls.size
   expect questions > 80
 
   is_silent = each(false, true)
-  for right_answers in 0..questions {
-    with BellCurve = Faulty { right_answers, is_silent } {
+  for question in 0..questions {
+    with BellCurve = FakePython(if is_silent { :silent_on(question) } else { :low_on(question) }) {
       expect plan_for(chain(), ample) fails YieldError(_)
     }
   }

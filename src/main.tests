@@ -2,6 +2,7 @@
 import sim
 import server/scenarios { CommandResult, run_command }
 import ./bell_curve { BellCurve }
+import ./fake_python { FakePython }
 
 const gearbox: [u8] = embed "../samples/gearbox.json"
 const valve: [u8] = embed "../samples/valve.json"
@@ -380,17 +381,8 @@ test "a wrong answer from Python exits with 3, and prints no plan" with scenario
   })
 }
 
-// A call panics like this if Python raises an exception, or its process is killed.
-type DeadPython {}
-
-DeadPython is BellCurve {
-  fn chances_between(self, _low: F64, _high: F64, _sigmas: [F64]) -> BellCurve.chances_between {
-    panic("the library's process ended")
-  }
-}
-
 test "a Python that crashes exits with 3, and prints no plan"
-    with scenarios, BellCurve = DeadPython {} {
+    with scenarios, BellCurve = FakePython(:crashes_on(0)) {
   file = each("gearbox", "gaps")
   sim.allow_panics(1)
   with_tool(() => {

@@ -3,6 +3,7 @@ import sim
 import ./bell_curve { BellCurve }
 import ./dimension { Dimension, Price }
 import ./builders { edge_sigma, gap_of, gauge_block, knife_edge, made, processes, purchased }
+import ./fake_python { FakePython, area_up_to }
 import ./lengths { Extent, Length }
 import ./stack { Clearance, Dimensions, Target }
 import ./yields { YieldError }
@@ -89,28 +90,15 @@ test "one low yield from Python can't make a dearer plan look cheapest" {
 
   // The search for the budget starts at a sigma of 0.4, and keeps halving the variance.
   on_the_way = lengths.sigma_of(lengths.variance_of(0.025))
-  with BellCurve = Skewed { error: 0.0, sigma: on_the_way, error_at_sigma: -0.01 } {
+  with BellCurve = FakePython(:skewed_at(on_the_way, -0.01, 0.0)) {
     expect plan_for(goal, ample) fails YieldError.off_the_curve
-  }
-}
-
-// A Python that adds `error` to each chance, or `error_at_sigma` to the one for `sigma`.
-type Skewed { error: F64, sigma: F64? = none, error_at_sigma: F64 = 0.0 }
-
-Skewed is BellCurve {
-  fn chances_between(self, low: F64, high: F64, sigmas: [F64]) -> BellCurve.chances_between {
-    :ok(sigmas.map(sigma => {
-      if sigma == 0.0 { return 1.0 }  // Any less would be caught by the floor.
-      error = if sigma == @sigma { @error_at_sigma } else { @error }
-      (area_up_to(high / sigma) - area_up_to(low / sigma) + error).clamp(0.0, 1.0)
-    }))
   }
 }
 
 // The one plan's yield is 99.73002%, and the floor is far below either error.
 test "a Python that's always a little high or a little low gets no plan" {
   goal = stack_of([made([(1, 0.1)])], Clearance { min: -0.3, max: 0.3 }, 99.74)
-  with BellCurve = Skewed { error: each(0.001, 1e-9, -1e-9, -0.001) } {
+  with BellCurve = FakePython(:skewed(each(0.001, 1e-9, -1e-9, -0.001))) {
     expect plan_for(goal, ample) fails YieldError.off_the_curve
   }
 }
@@ -120,50 +108,25 @@ test "nothing is reported if Python's yields contradict each other" {
   goal =
     stack_of([made([(1, 100_000)])], Clearance { min: -195_996.398454, max: 195_996.398454 }, 95)
   error = each(5e-13, -5e-13)
-  with BellCurve = Skewed { error, sigma: 100_000.0, error_at_sigma: -error } {
+  with BellCurve = FakePython(:skewed_at(100_000.0, -error, error)) {
     expect plan_for(goal, ample) fails YieldError.inconsistent
   }
 }
 
-// A Python that's right until it's asked about these sigmas, and then crashes.
-type Crashing { sigmas: List<F64> }
-
-Crashing is BellCurve {
-  fn chances_between(self, low: F64, high: F64, sigmas: [F64]) -> BellCurve.chances_between {
-    if sigmas == @sigmas { panic("the library's process ended") }
-    Skewed { error: 0.0 }.chances_between(low, high, sigmas)
-  }
-}
-
 test "Python can crash at any question of a run, and the planner only fails" {
-  with BellCurve = Skewed { error: 0.0 } { _ = plan_for(trap(), ample) }
-  questions = BellCurve.chances_between.calls.map(call => copy call.args.sigmas)
-  expect questions.size > 40
+  with BellCurve = FakePython(:sound) { _ = plan_for(trap(), ample) }
+  questions = BellCurve.chances_between.calls.size
+  expect questions > 40
 
-  sim.allow_panics(questions.size)
-  for sigmas in questions {
-    with BellCurve = Crashing { sigmas } {
+  sim.allow_panics(questions)
+  for question in 0..questions {
+    with BellCurve = FakePython(:crashes_on(question)) {
       expect plan_for(trap(), ample) fails YieldError.no_answer
     }
   }
 }
 
 // The model below tries every combination. It shares nothing with the program, not even Python.
-
-// The normal distribution's area from 0 to z, by its Taylor series.
-fn area_up_to(z: F64) -> F64 {
-  if z.abs() > 8.0 {
-    return if z > 0.0 { 0.5 } else { -0.5 }
-  }
-
-  var term = z, total = z
-  for n in 1..200 {
-    term *= z * z / F64(2 * n + 1)
-    total += term
-  }
-
-  total * (-z * z / 2.0).exp() / 6.283185307179586.sqrt()
-}
 
 // The least cost of any combination that meets the target, given the totals so far.
 fn least_cost(menus: [List<(Price, Extent)>], goal: Stack, cost: Money, variance: F64) -> Money? {
