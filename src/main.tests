@@ -3,11 +3,11 @@ import sim
 import server/scenarios { CommandResult, run_command }
 import ./bell_curve { BellCurve }
 import ./fake_python { FakePython }
+import ./golden { golden_text }
 
 const gearbox: [u8] = embed "../samples/gearbox.json"
 const valve: [u8] = embed "../samples/valve.json"
 const gearbox_gaps: [u8] = embed "../samples/gearbox_gaps.json"
-const golden = embed "golden/"
 
 fn with_tool(scene: fn()) {
   scenarios.run(
@@ -117,97 +117,32 @@ test "a purchased part's sigma is refused if it's 0, or more than half its band"
 }
 
 test "a sigma of exactly half the band is planned for" with scenarios {
-  file = pulley.replace("0.02,", "0.06,")
-  stdout = """
-    Pulley end play
-    Clearance 0.17 to 0.35 mm, average gap 0.26 mm, target yield 99.73%
-
-    THE TARGET IS OUT OF REACH with these processes and parts.
-    Most responsible for the spread: bearing, with 99.6% of the variance.
-    It's purchased, so only a different part can improve it.
-    Below is the tightest that the shop can do. It isn't a plan to work to.
-
-    Dimension  Nominal  Tolerance  Process    Cost  Variance
-    shaft         15.2  ±0.02      grind      6.50      0.4%
-    bearing         15  +0/-0.12   purchased  4.00     99.6%
-
-    Total cost                      10.50
-    Yield on a bell curve       86.55228%  about 134,478 in a million don't fit
-    Floor for any distribution  55.35802%  at most 446,420 in a million don't fit
-
-    31.19426 points of the yield depend on assuming a bell curve.
-
-    """
   with_tool(() => {
-    expect run_command("-", input: file) == CommandResult { exit_code: 1, stdout }
+    expect run_command("-", input: pulley.replace("0.02,", "0.06,"))
+      == golden_report(1, "pulley_half_band")
   })
 }
 
 test "the least sigma, a gauge block and the narrowest band are planned for" with scenarios {
-  file = `{"name": "Pulley end play", "unit": "mm", "clearance": {"min": 0.17, "max": 0.35}, "target_yield": 99.73, "processes": [{"name": "turn", "sigma": 0.03}, {"name": "grind", "sigma": 0.000001}], "dimensions": [{"name": "shaft", "nominal": 17.2, "effect": "opens", "costs": {"turn": 2, "grind": 6.5}}, {"name": "bearing", "nominal": 15, "effect": "closes", "purchased": {"plus": 0, "minus": 0.12, "sigma": 0.02, "cost": 4}}, {"name": "gauge block", "nominal": 1, "effect": "closes", "purchased": {"plus": 0, "minus": 0, "sigma": 0}}, {"name": "shim", "nominal": 1, "effect": "closes", "purchased": {"plus": 0.000001, "minus": 0}}]}`
-  stdout = """
-    Pulley end play
-    Clearance 0.17 to 0.35 mm, average gap 0.2599995 mm, target yield 99.73%
-
-    This plan meets the target, and is proved to be the cheapest that does.
-    Tightening gave a cost of 10.50, swaps 10.50, and an exhaustive search 10.50.
-
-    Dimension    Nominal  Tolerance     Process     Cost  Variance
-    shaft           17.2  ±0.000003     grind       6.50      0.0%
-    bearing           15  +0/-0.12      purchased   4.00    100.0%
-    gauge block        1  ±0            purchased   0.00      0.0%
-    shim               1  +0.000001/-0  purchased*  0.00      0.0%
-    * No sigma was given. Both yields below assume a sixth of the tolerance band.
-
-    Total cost                      10.50
-    Yield on a bell curve       99.99932%  about 7 in a million don't fit
-    Floor for any distribution  95.06167%  at most 49,384 in a million don't fit
-
-    4.93765 points of the yield depend on assuming a bell curve.
-    Without it, the target isn't assured.
-
-    """
   with_tool(() => {
-    expect run_command("-", input: file) == CommandResult { exit_code: 0, stdout }
+    expect run_command("-", input: golden_text("pulley_least_sigma.json"))
+      == golden_report(0, "pulley_least_sigma")
   })
 }
 
 test "if no part varies and the gap misses, the report says how far to move it" with scenarios {
-  file = `{"name": "Gauge", "clearance": {"min": 0.1, "max": 0.2}, "target_yield": 99, "dimensions": [{"name": "slot", "nominal": 10, "effect": "opens", "purchased": {"plus": 0, "minus": 0, "sigma": 0}}, {"name": "block", "nominal": 10, "effect": "closes", "purchased": {"plus": 0, "minus": 0, "sigma": 0}}]}`
-  stdout = """
-    Gauge
-    Clearance 0.1 to 0.2 mm, average gap 0 mm, target yield 99%
-
-    THE TARGET IS OUT OF REACH with these processes and parts.
-    The average gap isn't inside the clearance, and no tolerance can mend that.
-    Changing a nominal size to widen the gap by 0.15 mm would center it.
-    Below is the tightest that the shop can do. It isn't a plan to work to.
-
-    Dimension  Nominal  Tolerance  Process    Cost  Variance
-    slot            10  ±0         purchased  0.00         -
-    block           10  ±0         purchased  0.00         -
-
-    Total cost                      0.00
-    Yield on a bell curve       0.00000%  about 1,000,000 in a million don't fit
-    Floor for any distribution  0.00000%  at most 1,000,000 in a million don't fit
-
-    0.00000 points of the yield depend on assuming a bell curve.
-
-    """
   with_tool(() => {
-    expect run_command("-", input: file) == CommandResult { exit_code: 1, stdout }
+    expect run_command("-", input: golden_text("gauge.json")) == golden_report(1, "gauge")
   })
 }
 
-fn golden_text(name: Str) -> Text {
-  (_, bytes) = golden.first_where(file => file.0 == name) else panic("a test names a golden file")
-  bytes.utf8_lossy()
+fn golden_report(exit_code: u8, name: Str) -> CommandResult {
+  CommandResult { exit_code, stdout: golden_text("{name}.txt") }
 }
 
 test "the gearbox's three gaps get one plan, which costs 54.70" with scenarios {
   with_tool(() => {
-    expect run_command("gaps")
-      == CommandResult { exit_code: 0, stdout: golden_text("gearbox_gaps.txt") }
+    expect run_command("gaps") == golden_report(0, "gearbox_gaps")
 
     unproved = run_command("--proof-limit 5 gaps")
     expect unproved.exit_code == 0 and unproved.stdout.contains("a cheaper one may exist")
@@ -219,23 +154,21 @@ test "a file with gaps gets its exact report, and exits with 1 if any is out of 
   (name, exit_code) =
     each(("indexing_head", u8(0)), ("one_gap", u8(0)), ("felt_seal", u8(1)), ("slide", u8(1)))
   with_tool(() => {
-    expect run_command("-", input: golden_text("{name}.json"))
-      == CommandResult { exit_code, stdout: golden_text("{name}.txt") }
+    expect run_command("-", input: golden_text("{name}.json")) == golden_report(exit_code, name)
   })
 }
 
 test "a guessed sigma assures no target without the bell curve" with scenarios {
   name = each("shim", "fixture")
   with_tool(() => {
-    expect run_command("-", input: golden_text("{name}.json"))
-      == CommandResult { exit_code: 0, stdout: golden_text("{name}.txt") }
+    expect run_command("-", input: golden_text("{name}.json")) == golden_report(0, name)
   })
 }
 
 test "a mistyped nominal isn't answered by advice to replace a good part" with scenarios {
   with_tool(() => {
     expect run_command("-", input: gearbox.replace("7.93", "79.3"))
-      == CommandResult { exit_code: 1, stdout: golden_text("gearbox_mistyped.txt") }
+      == golden_report(1, "gearbox_mistyped")
   })
 }
 
@@ -302,8 +235,7 @@ test "a file of either kind is drawn in its steps, and a null step is none" with
     ("valve_step", u8(1)),
   )
   with_tool(() => {
-    expect run_command("-", input: golden_text("{name}.json"))
-      == CommandResult { exit_code, stdout: golden_text("{name}.txt") }
+    expect run_command("-", input: golden_text("{name}.json")) == golden_report(exit_code, name)
   })
 }
 
@@ -343,8 +275,7 @@ test "a plan warns if parts made only to its tolerances would miss a target" wit
     ("gearbox_gaps_coarse_step", with_step(gearbox_gaps, "0.015")),
   )
   with_tool(() => {
-    expect run_command("-", input: file)
-      == CommandResult { exit_code: 0, stdout: golden_text("{name}.txt") }
+    expect run_command("-", input: file) == golden_report(0, name)
   })
 }
 
@@ -399,23 +330,20 @@ test "with no exhaustive search, the plan is the one after swaps, and isn't call
     ("--proof-limit 0 -", "hinge", "hinge_unproved"),
   )
   with_tool(() => {
-    expect run_command(command, input: golden_text("{name}.json"))
-      == CommandResult { exit_code: 0, stdout: golden_text("{expected}.txt") }
+    expect run_command(command, input: golden_text("{name}.json")) == golden_report(0, expected)
   })
 }
 
 test "of two dimensions that vary most, the first is blamed" with scenarios {
   with_tool(() => {
-    expect run_command("-", input: golden_text("clevis.json"))
-      == CommandResult { exit_code: 1, stdout: golden_text("clevis.txt") }
+    expect run_command("-", input: golden_text("clevis.json")) == golden_report(1, "clevis")
   })
 }
 
 test "a target or a cheaper plan that's too close to call gets its exact report" with scenarios {
   (name, exit_code) = each(("span", u8(1)), ("span_gaps", u8(0)))
   with_tool(() => {
-    expect run_command("-", input: golden_text("{name}.json"))
-      == CommandResult { exit_code, stdout: golden_text("{name}.txt") }
+    expect run_command("-", input: golden_text("{name}.json")) == golden_report(exit_code, name)
   })
 }
 

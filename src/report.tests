@@ -1,3 +1,4 @@
+import ./golden { golden_text }
 import ./stack_file
 
 const gearbox: [u8] = embed "../samples/gearbox.json"
@@ -9,57 +10,11 @@ fn report_on(file: [u8], proof_limit: Size = 1000) -> Text {
 }
 
 test "a plan shows each tolerance and process, the cost and both yields" {
-  expect report_on(gearbox) == """
-    Gearbox shaft end play
-    Clearance 0.05 to 0.33 mm, average gap 0.19 mm, target yield 99.73%
-
-    This plan meets the target, and is proved to be the cheapest that does.
-    Tightening gave a cost of 45.90, swaps 45.90, and an exhaustive search 45.90.
-
-    Dimension       Nominal  Tolerance  Process     Cost  Variance
-    housing depth        92  ±0.075     mill       14.00     33.2%
-    cover spigot          4  ±0.03      fine turn   4.60      5.3%
-    front bearing        15  +0/-0.12   purchased   6.40     17.2%
-    shaft shoulder       22  ±0.03      fine turn   7.60      5.3%
-    gear hub             28  ±0.06      turn        4.00     21.3%
-    spacer             7.93  ±0.01      grind       2.90      0.5%
-    rear bearing         15  +0/-0.12   purchased   6.40     17.2%
-
-    Total cost                      45.90
-    Yield on a bell curve       99.87496%  about 1,251 in a million don't fit
-    Floor for any distribution  90.39795%  at most 96,021 in a million don't fit
-
-    9.47701 points of the yield depend on assuming a bell curve.
-    Without it, the target isn't assured.
-
-    """
+  expect report_on(gearbox) == golden_text("gearbox.txt")
 }
 
 test "a target that's out of reach is said to be, with the dimension most responsible" {
-  expect report_on(valve) == """
-    Valve poppet travel
-    Clearance 0.01 to 0.02 in, average gap 0.014 in, target yield 99.9%
-
-    THE TARGET IS OUT OF REACH with these processes and parts.
-    Most responsible for the spread: rubber seal, with 98.0% of the variance.
-    It's purchased, so only a different part can improve it.
-    Changing a nominal size to widen the gap by 0.001 in would center it.
-    Below is the tightest that the shop can do. It isn't a plan to work to.
-
-    Dimension        Nominal  Tolerance  Process      Cost  Variance
-    body bore depth     1.25  ±0.0006    grind       15.00      1.0%
-    seat                0.25  ±0.0001    lap         11.00      0.0%
-    rubber seal        0.062  ±0.006     purchased*   0.35     98.0%
-    poppet             0.924  ±0.0006    grind        7.00      1.0%
-    * No sigma was given. Both yields below assume a sixth of the tolerance band.
-
-    Total cost                      33.35
-    Yield on a bell curve       97.46641%  about 25,336 in a million don't fit
-    Floor for any distribution  74.49437%  at most 255,057 in a million don't fit
-
-    22.97204 points of the yield depend on assuming a bell curve.
-
-    """
+  expect report_on(valve) == golden_text("valve.txt")
 }
 
 test "the word cheapest doesn't appear without a proof" {
