@@ -1,8 +1,15 @@
 # Machining Tolerance Planner
-Finds an inexpensive set of part tolerances that lets an assembly fit, and shows how much of the
-predicted yield depends on assuming a bell curve.
+This command helps a machine shop to decide which dimension deserves the grinder, and which can stay as
+turned. You describe a *stack* of parts, the clearance that its gap must end up with, and the cost and
+spread of each process. It then finds an inexpensive process and tolerance for every dimension.
 
-Building needs Python 3.11 or later and a C compiler. Keep the `.foreign` folder beside the program.
+The *yield* is the share of assemblies that fit, and a report gives two figures for it. The yield on a bell
+curve is the one that has to meet your target. The *floor* is what Chebyshev's inequality guarantees for any
+distribution. It doesn't steer the plan, but shows how much depends on assuming a bell curve.
+
+## Running it
+To build it, you need Stet, Python 3.11 or later and a C compiler. The build also writes a `.foreign`
+folder, which has to stay beside the program.
 
     stet build -o tmp/tolplan
     tmp/tolplan samples/gearbox.json
@@ -33,10 +40,10 @@ That prints:
 
 samples/valve.json shows a target that's out of reach, and samples/gearbox_gaps.json plans three gaps at
 once. A file named `-` is standard input. The exit code is 0 for a plan, 1 if a target is out of reach
-or too close to call, 2 for bad input, and 3 if Python or the output failed. Without its `.foreign`
-folder, the program can't start, and exits with 2.
+or too close to call, 2 for bad input, and 3 if Python or the output failed.
 
 ## Describing a stack
+A stack is a JSON file like this one:
 ```json
 {
   "name": "Pulley end play",
@@ -71,9 +78,11 @@ folder, the program can't start, and exits with 2.
   of 0 or none. A part with no sigma is accepted however narrow its band is.
 - Lengths have up to six decimal places and reach 1,000,000. Costs have two and reach 1,000,000,000.
 
-Both yields assume that the parts are independent, that the sigmas are right, and that each process
-is centered on its nominal. The floor goes by the nearer limit, so it's cautious for a gap that's off
-center.
+## Reading a report
+Both yields assume that the parts are independent, that the sigmas are right, and that each process is
+centered on its nominal. Parts that vary more than their sigmas can fit less often than even the floor
+says, though each is within the tolerance shown. The floor goes by the nearer limit, so it's cautious for
+a gap that's off center.
 
 A wide `tightest` or a drawing step makes a tolerance more than three sigmas, so parts can be to the
 drawing and still miss the yield. A plan therefore gets a second bell-curve yield, with each machined
@@ -84,13 +93,18 @@ sigmas. If that yield, rounded down, is below the target, the report or the gap'
 
 That figure never steers the plan, and only a report that exits with 0 has it.
 
-When the average gap misses the clearance, the report says by how much to move it, and names the
-largest source of spread, which needn't be the size that's wrong. So it then says to check the nominal
-sizes before changing any part or process. If no part varies, it has neither of those two lines, since
-nothing in the file says which nominal is wrong.
+If a target is out of reach, the table shows every dimension at its tightest. The report names the largest
+source of spread, and says what change of nominal would center the gap. When the average gap misses the
+clearance, the size that's wrong needn't be the one that varies most, so the report says to check the
+nominal sizes before changing any part or process. If no part varies, it names none and leaves that line out.
+
+Floats can't always settle a yield that's within a billionth of a percentage point of the target. If they
+leave a cheaper plan in doubt, the report says so, and calls no plan cheapest. If they leave the tightest
+plan in doubt, the target is *too close to call*, and gets the same table and advice as one that's out of reach.
 
 ## Several gaps that share dimensions
-In place of `clearance`, a file may have `gaps`, as samples/gearbox_gaps.json does:
+In place of `clearance`, a file may have `gaps`, as samples/gearbox_gaps.json does. It then describes an
+*assembly*:
 ```json
 "gaps": [
   {"name": "end play", "clearance": {"min": 0.17, "max": 0.35}, "target_yield": 99.9,
@@ -101,7 +115,7 @@ In place of `clearance`, a file may have `gaps`, as samples/gearbox_gaps.json do
 - `opens` or `closes` may be empty or left out, but not both. A gap names a dimension at most once, and
   every dimension has to be in some gap.
 - A gap with no `target_yield` takes the file's, which is otherwise optional.
-- There has to be a gap, and no two may have the same name. The limits above apply too.
+- There has to be a gap, and no two may have the same name. The rules for a stack apply too.
 
 Each dimension gets one process and is paid for once, and each gap's bell-curve yield has to meet its
 own target. "Cheapest" is over the whole assembly. The report has one table of dimensions, then a
@@ -115,9 +129,9 @@ Gaps that share a part don't fail independently. So each of those figures is 100
 each gap's printed yield lacks of 100%, and never below 0. **They don't steer the plan, and can be below
 the targets,** as here, where each gap has to meet 99.73% or more.
 
-If any gap's target is out of reach or too close to call, every dimension is shown at its tightest, and
-that gap's section gives advice from its own dimensions. Resizing a shared dimension would move other
-gaps, so advice on centering lists the gap's machined dimensions that are in no other gap.
+If any gap misses its target there's no plan, and that gap's section gives advice from its own dimensions.
+Resizing a shared dimension would move other gaps, so advice on centering lists the gap's machined
+dimensions that are in no other gap.
 
 ## Rounding to a drawing step
 A file of either kind may have a `drawing_step` at its top level, in the file's unit:
@@ -129,8 +143,8 @@ A file of either kind may have a `drawing_step` at its top level, in the file's 
 - **It's always rounded up,** even if the multiple below is nearer, since its process can't hold anything
   tighter. So ±0.0612 becomes ±0.065, and ±0.002 becomes ±0.005.
 - **A purchased part isn't rounded,** and keeps its supplier's tolerance.
-- A plan gets the warning above if the wider tolerances alone would miss a target.
-- Nothing else changes. Nominals aren't rounded, and the yields still come from the sigmas.
+- Nothing else changes, apart from the warning above. Nominals aren't rounded, and the yields still come
+  from the sigmas.
 - The step is above 0 and at most 1,000,000, with up to six decimal places. A null counts as left out.
 
 ## How it searches
@@ -140,128 +154,110 @@ the most variance that still meets the target. It starts with the cheapest proce
 whichever dimension buys the most yield for the money until it's within the budget, and then looks for
 cheaper swaps. Last, an exhaustive search either confirms that plan or finds the cheapest.
 
-That search stops after `--proof-limit` partial plans, ten million by default, which can take 500 MB.
-The report then says that a cheaper plan may exist.
+With `gaps`, each gap has its own budget. The planner estimates what variance is worth in each gap, starts
+with the best buys by that estimate, tightens whichever dimension removes the most excess for the money,
+and looks for cheaper swaps. The exhaustive search is then a branch and bound, which shares each
+dimension's cost among its gaps to find the least that a partial plan could end up costing.
 
-The time grows about as the square of the number of dimensions. With five processes for each, 500
-dimensions have taken 1.5 to 2.5 seconds, 2,000 have taken 22 to 31, and 3,500 have taken 78 to 91.
-For 500, whether the plan is proved cheapest depends on the prices. Expect an unproved one for 2,000 or more.
+Either exhaustive search stops after `--proof-limit` partial plans, ten million by default, which can take
+500 MB. The report then says that a cheaper plan may exist. With `gaps`, one limit covers all of that
+search, bounds included, and the best plan so far is kept.
 
-Floats can't always settle a yield that's within a billionth of a percentage point of the target. If
-they leave a cheaper plan in doubt, the report says so, and calls no plan cheapest. If they leave the
-tightest plan in doubt, the target is *too close to call*, and isn't said to be out of reach.
-
-With `gaps`, each gap has its own budget. The planner estimates what variance is worth in each gap,
-starts with the best buys at those prices, tightens whichever dimension removes the most excess for the
-money, and looks for cheaper swaps. The exhaustive search is then a branch and bound, which shares each
-dimension's cost among its gaps to find the least that a partial plan could end up costing. One
-`--proof-limit` covers all of that search, bounds included, and the best plan so far is kept if it stops.
-
-With four processes for each, 16 dimensions in 5 gaps have been proved cheapest in under a second. That
-isn't assured: if prices are exactly in step with variance and most dimensions are in most gaps, the
-search can reach its limit. Expect an unproved plan for 200 dimensions in 20 gaps, which has taken up to
-5 seconds. The time grows with the number of gaps: 1,000 in 100 have taken 18 seconds, and 2,000 in 200
-have taken 42.
+## Limits
+- A purchased part's limits can't both be on one side of its nominal, as in +0.012/+0.004.
+- A stack's time grows about as the square of its dimensions. With five processes for each, 500 dimensions
+  have taken 1.5 to 2.5 seconds, 2,000 have taken 22 to 31, and 3,500 have taken 78 to 91. For 500, whether
+  the plan is proved cheapest depends on the prices. Expect an unproved one for 2,000 or more.
+- With four processes for each, 16 dimensions in 5 gaps have been proved cheapest in under a second. That
+  isn't assured: if prices are exactly in step with variance and most dimensions are in most gaps, the
+  search can reach its limit. Expect an unproved plan for 200 dimensions in 20 gaps, which has taken up to
+  5 seconds. Larger files have taken 18 seconds for 1,000 in 100, and 42 for 2,000 in 200.
+- With hundreds of gaps, the search can take minutes and gain nothing on `--proof-limit 0`.
+- Unrelated subassemblies do better in separate files, where they're planned sooner and are likelier to be
+  proved cheapest.
+- A run that's paused for over a minute usually fails with "Python didn't answer".
+- A Python that can't start gives exit code 2, as bad input does. That happens if the `.foreign` folder is
+  missing, and can happen even with it in place.
 
 ## What's proved, checked and tested
-**Proved,** for any run that prints a report on a file with a `clearance`, and whatever Python answers:
-- The stack that's planned is the one in the file: each name, nominal, effect, sigma, `tightest`,
-  price, `plus` and `minus`, the clearance, the target and any drawing step.
-- Each made dimension gets one of its own processes, at its price. Its tolerance is ±3 sigma or that
-  process's `tightest`, whichever is wider.
-- With a step, the table shows that tolerance as the least whole number of steps that's at least as wide,
-  so the machine can still hold it, and it's never ±0. With no step, the table shows it unrounded.
+This goes for both kinds of file, and gap by gap if there are several.
+
+**These are proved** for any run that prints a report, whatever Python answers:
+- What's planned is what the file says: each name, nominal, sigma, `tightest`, price, `plus` and `minus`,
+  any drawing step, and each gap's clearance, target and dimensions, with the side that each is on.
+- Every sigma that a plan rests on is within the limits above. The check of a file's sigmas refuses it just
+  when one of them, used or not, is outside those limits.
+- Each machined dimension gets one of its own processes, at its price, and the total cost counts it once.
+  Its tolerance is ±3 sigma or the process's `tightest`, whichever is wider, and is never ±0. A step takes
+  that up to the least whole number of steps, and otherwise it isn't rounded.
 - Each purchased part keeps its supplier's tolerance, with or without a step.
-- Each sigma that the file gives for a dimension or its processes is within the limits above. Nothing
-  is machined to ±0, and every dimension adds to the variance, unless it's a part that's sold at ±0.
-- The total cost and variance are the sums of the dimensions'.
-- The average gap, and its distance from each limit, follow from the nominals, their effects, the
-  middle of each purchased part's tolerance and the clearance.
-- The floor is Chebyshev's bound for the nearer limit, rounded down. At least that share fits in any
-  batch whose gaps stray from the planned average no more than the plan's variance says.
-- If a plan is called cheapest, no combination that meets the target costs less.
-- The target is called out of reach only if no combination meets it. If any part varies, the report
-  then names the one that varies most, with each at its best.
-- The report's verdict is the planner's, and that of an unproved plan never has the word "cheapest".
-  Each row has its own dimension's name, nominal, tolerance, process and cost, and the total cost and
-  both yields are the plan's.
-- The points that depend on a bell curve are the one yield less the other, and there's a warning
-  whenever only the bell curve meets the target. A table that misses it is said not to be a plan.
-- The target is said to be met without a bell curve just when the floor meets it and no sigma is a guess.
-  If the floor meets it on a guess, the report asks for the sigmas to be measured.
+- A gap's variance is the sum of its dimensions', and each adds to it unless it's a part that's sold at ±0.
+  Its average, and its distance from each limit, follow from the nominals, the middle of each purchased
+  part's tolerance and the clearance.
+- The floor is Chebyshev's bound for the nearer limit, rounded down. At least that share fits in any batch
+  whose gaps stray from the planned average no more than the plan's variance says.
+- The yields for all gaps at once follow the rule above, and the bell curve's isn't below the floor. In any
+  batch where each gap's own yield holds, at least that share fits in every gap, however the misfits overlap.
+- If a plan is called cheapest, no choice of processes meets every target for less. The verdict on an
+  unproved plan never has the word "cheapest".
+- A target is called out of reach only if no choice of processes meets it, and the verdict says so just
+  when some target is. If any part in that gap varies, the report names the one that varies most, with each
+  at its best. If the average gap also isn't inside the clearance, the next line says to check the nominals.
+- The report shows the planner's verdict, total cost and yields, and each row has its own dimension's name,
+  nominal, tolerance, process and cost.
+- A target is said to be met without a bell curve just when the floor meets it and no sigma is a guess. If
+  the floor meets it on a guess, the report asks for the sigmas to be measured.
 - Every plan, and nothing else, has a second yield, from the tolerances that are shown. The report warns
   with that figure just when it's below the target.
-- If there's no plan, some part varies and the average gap isn't inside the clearance, the line after the
-  largest spread says to check the nominal sizes.
-- That report is all that goes to standard output. Once it's written, the exit code is 1 if the target
-  is out of reach or too close to call, and otherwise 0.
+- With a `clearance`, the points that depend on a bell curve are the one yield less the other, there's a
+  warning whenever only the bell curve meets the target, and a table that misses it is said not to be a plan.
+- The report is all that goes to standard output. Once it's written, the exit code is 1 if a target is out
+  of reach or too close to call, and otherwise 0.
 
-**Proved for a file with `gaps`,** in the same way:
-- The assembly that's planned is the one in the file, including each gap's clearance, target and
-  dimensions, and the side that each is on.
-- Each dimension gets one process, and the total cost counts it once. All that's proved above of
-  tolerances, steps, purchased parts and sigmas holds.
-- Each gap's margins, variance and floor follow from its own dimensions, with those processes.
-- If it's called cheapest, no choice of processes meets every target for less.
-- A gap is called out of reach only if no choice of processes meets its target. Its section then says
-  so, and so does the verdict, which says it at no other time.
-- If any part in such a gap varies, its section names the one that varies most, with each at its best.
-- What's proved above of guessed sigmas, the second yield and checking the nominal sizes holds gap by gap,
-  each from its own dimensions.
-- The yields for all gaps at once follow the rule above, and the bell curve's isn't below the floor. In
-  any batch where each gap's own yield holds, at least that share fits in every gap, however the
-  misfits overlap.
-- The report's verdict is the planner's, and that of an unproved plan never has the word "cheapest".
-  Each row of the table of dimensions shows its own dimension's plan, and each gap's section has its own
-  yields. What's proved above of standard output and the exit code holds.
+Those proofs stop short in these places:
+- "Cheapest" and "out of reach" rest on the checks below, and on two things that are only tested. One is
+  that the planner's own formula for the bell curve is right, to two ten-billionths of a point. The other
+  is that, by that formula, adding spread never helps a plan to meet a target.
+- A plan that's said to meet a target may fall short of it by less than a billionth of a point.
+- The report's proofs end at the cells of its tables. Lining them up, and dropping trailing zeros from a
+  length, are left to Stet's library.
+- Nothing proves that a good file is accepted, that a run ends with a report, or that the exhaustive search
+  finishes within its limit.
 
-It's also proved that the check of a file's sigmas refuses it just when one of them, used or not, is
-outside those limits. What the refusal says, and which sigma it names, are only tested. So is the
-refusal of one with too many digits to reach that check, such as 1e30.
+**These are checked on every run,** and there's no report if a check fails:
+- Each yield from Python is a probability, isn't below its floor, and matches the planner's own formula to
+  its last printed place.
+- The search for a budget starts between a variance that meets the target and one that misses it.
+- A plan meets every target by its printed yields on a bell curve, and a gap that's called out of reach or
+  too close to call misses its target.
+- The plan that the exhaustive search traces back has the cost that it found, and is within every budget.
+  With `gaps`, the plan after swaps is checked against every budget too.
 
-**Where those proofs stop:**
-- Both yields come from the sigmas. Parts that vary more than that can fit less often than even the
-  floor says, though each is within the tolerance shown.
-- "Cheapest" and "out of reach" rest on the checks below, and on two things that are only tested. One
-  is that the planner's own formula for the bell curve is right, to two ten-billionths of a point. The
-  other is that, by that formula, adding spread never helps a plan to meet a target.
-- A plan that's said to meet the target may fall short of it by less than a billionth of a point.
-- It's only tested that "too close to call" is kept for yields that near to the target.
-- When there's no plan, it's only tested that the table and its yields are the tightest that the shop
-  can do.
-- The report's proofs end at the cells of its tables. Lining them up, and dropping trailing zeros from
-  a length, are left to Stet's library.
-- Nothing proves that a good file is accepted, that a run ends with a report, or that the exhaustive
-  search finishes within its limit.
+**Everything else is only tested.** That includes:
+- opening the file that you name, the fields' names and defaults, and the exit code when Python crashes
+- what a refusal says, which sigma it names, and the refusal of any other bad input, such as a sigma of 1e30
+- the order of tightening and swaps, and that "too close to call" is kept for yields that near to a target
+- that the table and its yields are the tightest that the shop can do when there's no plan
+- that a step changes no process, cost, yield, verdict or exit code
+- the rest of the report, such as its headings, the effects, the shares of variance, the misfits in a
+  million and the advice on centering
 
-**Checked on every run,** with no report if the check fails:
-- Each yield from Python, including the second yield and those that set the budget, is a probability and
-  isn't below its floor. It also matches the planner's own formula to its last printed place, so it's
-  neither too high nor too low.
-- The search for the budget starts between a variance that meets the target and one that misses it.
-- A plan that you're given meets the target, by its printed yield on a bell curve. A table that's
-  called out of reach or too close to call misses it.
-- The plan that the exhaustive search traces back has the cost that it found, and is within the budget.
-- With `gaps`, those checks are made for every gap, so it's called a plan only if every gap meets its
-  own target. The plan after swaps is also checked against every budget.
+The tests compare 1,900 small stacks and 1,400 small assemblies with trying every combination. Of those,
+800 go through the printed reports, both with and without a step. Other tests try sigmas on each side of
+their limits, spoil each field of the gearbox samples' gaps and dimensions, and check the verdicts on 60
+borderline stacks by 70-digit arithmetic. These two commands run the proofs and all the tests:
 
-**Only tested:** all that's left above, that the file that's opened is the one that you name, the
-fields' names and defaults, the refusal of other bad input, the exit code when Python crashes, the
-order of tightening and swaps, and the rest of the report, such as its heading, the shares of variance,
-the misfits in a million and the advice on centering. With `gaps`, so are the name, clearance and target
-at the top of each gap's section, its table of effects, and the list of dimensions in no other gap.
+    stet prove --thorough
+    stet test --thorough --scripts
 
-Small stacks are compared with trying every combination: 1,500 inside the program, and 400 through its
-printed reports. Those include purchased parts with no sigma, no cost or a zero side, gauge blocks, gaps
-that average on a limit, and searches that stop at `--proof-limit`. Another 500 stacks have sigmas on
-each side of their limits, to check the refusals. Each field of each gap and dimension in the gearbox
-samples is spoiled in three ways, to check the name in its refusal.
-The verdicts on 60 stacks that only just meet or miss their target are checked by 70-digit arithmetic.
+## Finding your way in the code
+Start at src/main.stet, which takes a file through three stages. Each module begins by saying what it's for.
 
-Small assemblies with gaps are compared with trying every combination too: 1,000 in the search itself,
-and 400 through printed reports. Another 45, of 16 dimensions in 5 gaps, have to be proved cheapest.
+| Stage | For a stack | For an assembly | For both |
+|-|-|-|-|
+| Reading | stack_file | assembly_file | file_kind, entries, sigmas, names, decode_fault, refusal |
+| Planning | planner, search, exhaustive | joint_planner, joint_search, joint_exhaustive | gap_outcome, yields, verdict |
+| Reporting | report | joint_report | wording |
 
-The proofs hold with any step, but it's only tested that a file gets the same processes, costs, yields,
-verdict and exit code with a step as without. Each of the 800 files above whose printed reports are
-compared with every combination is run again with a step, and only its machined tolerances and the
-warnings about them may differ. In both runs, those warnings are checked against the printed table.
+A module's tests are beside it. Those in src/command/ run the whole command on a simulated machine, and the
+scripts in test/ run the built program.
