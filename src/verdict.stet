@@ -4,5 +4,5 @@ pub table Verdict     | has_plan: Bool {
   not_proved_cheapest | true  // The search stopped at its limit.
   close_rival         | true  // Floats can't settle whether a cheaper plan meets every target.
   out_of_reach        | false  // No choice of processes meets some gap's target.
-  too_close_to_call   | false  // No gap is out of reach, but floats can't settle whether one is met.
+  too_close_to_call   | false  // No gap is out of reach, but floats leave one in doubt.
 }
