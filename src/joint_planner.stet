@@ -133,6 +133,8 @@ pub fn plan_for(assembly: Assembly, proof_limit: Size) -> Outcome {
 
   var outcomes = List<GapOutcome>()
   for g, gap in gaps {
+    invariant outcomes.size == g and every at, own in outcomes { own.standing == standings[at] }
+
     outcomes.push(
       confirmed(dimensions, gap, assembly.drawing_step, plan, standings[g], verdict.has_plan)
     )
